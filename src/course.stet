@@ -1,0 +1,46 @@
+// What is known before anyone is placed: the projects, their supervisors and everyone's rankings.
+
+// Each id is a position in one of the Course's lists.
+pub type StudentId = Size
+pub type ProjectId = Size
+pub type SupervisorId = Size
+
+// 1 is the best rank, and students may share one.
+pub type Rank = Int where it >= 1
+
+pub data Supervisor {
+  name: Text,
+  limit: Size,         // The most students that they take, across all their projects.
+  ranks: List<Rank?>,  // One for each student in the course, which is none if they're unranked.
+}
+
+pub data Project { name: Text, supervisor: SupervisorId, minimum: Size, places: Size }
+
+// The first choice comes first.
+pub data Student { name: Text, choices: List<ProjectId> }
+
+// Students and projects are listed in lottery order, so the lower id wins any tie.
+pub data Course { supervisors: List<Supervisor>, projects: List<Project>, students: List<Student> }
+  where every supervisor in supervisors { supervisor.ranks.size == students.size },
+    every project in projects { project.supervisor < supervisors.size },
+    every student in students {
+      every choice in student.choices { choice < projects.size }
+    }
+
+// Whether this supervisor takes `student` before `other`.
+pub fn Supervisor.prefers(self, student: StudentId, other: StudentId) -> Bool {
+  match (@ranks[student], @ranks[other]) {
+    (some(rank), some(other_rank)) if rank != other_rank => rank < other_rank
+    (some(_), none) => true
+    (none, some(_)) => false
+    else => student < other
+  }
+}
+
+test "rank comes before the lottery, and unranked students come last" {
+  supervisor = Supervisor { name: "Lamport", limit: 1, ranks: [none, 2, 1, 2, none] }
+  best_first = [2, 1, 3, 0, 4]
+  a = each(0..5)
+  b = each(0..5)
+  expect supervisor.prefers(best_first[a], best_first[b]) == (a < b)
+}
