@@ -1,4 +1,5 @@
 // What is known before anyone is placed: the projects, their supervisors and everyone's rankings.
+import ./fairness { comes_before }
 
 // Each id is a position in one of the Course's lists.
 pub type StudentId = Size
@@ -27,8 +28,13 @@ pub data Course { supervisors: List<Supervisor>, projects: List<Project>, studen
       every choice in student.choices { choice < projects.size }
     }
 
+// The project that a student is on, if any. A list of these has one for each student.
+pub type Place = ProjectId?
+
 // Whether this supervisor takes `student` before `other`.
 pub fn Supervisor.prefers(self, student: StudentId, other: StudentId) -> Bool {
+  claim result == comes_before(self, student, other)
+
   match (@ranks[student], @ranks[other]) {
     (some(rank), some(other_rank)) if rank != other_rank => rank < other_rank
     (some(_), none) => true

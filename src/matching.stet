@@ -1,18 +1,24 @@
 // Deferred acceptance with students applying, and with limits on both projects and supervisors.
-import ./course { Course, Project, ProjectId, StudentId, Supervisor, SupervisorId }
-
-// The project that a student is on, if any. A list of these has one for each student.
-pub type Place = ProjectId?
+import ./course { Course, Place, Project, ProjectId, StudentId, Supervisor, SupervisorId }
+import ./fairness {
+  comes_before, is_fair, is_shut_out, is_under, load_of, size_of, is_within_limits,
+}
 
 pub fn group_size(places: [Place], project: ProjectId) -> Size {
+  claim result == size_of(places, project)
+
   places.count(place => place == project)
 }
 
 pub fn is_supervised_by(projects: [Project], place: Place, supervisor: SupervisorId) -> Bool {
+  claim result == is_under(projects, place, supervisor)
+
   place is some(project) and project < projects.size and projects[project].supervisor == supervisor
 }
 
 pub fn supervisor_load(projects: [Project], places: [Place], supervisor: SupervisorId) -> Size {
+  claim result == load_of(projects, places, supervisor)
+
   places.count(place => is_supervised_by(projects, place, supervisor))
 }
 
@@ -22,8 +28,17 @@ inline fn weakest(
   places: [Place],
   is_contested: pure fn(Place) -> Bool,
 ) -> StudentId? {
+  proved require places.size == supervisor.ranks.size
+
   var found: StudentId? = none
   for student, place in places {
+    invariant if found is some(last) { last < student and is_contested(places[last]) }
+    invariant every other in 0..student {
+      if is_contested(places[other]) {
+        found is some(last) and not comes_before(supervisor, last, other)
+      }
+    }
+
     if not is_contested(place) { continue }
     if found is some(other) and supervisor.prefers(student, other) { continue }
     found = student
@@ -40,6 +55,32 @@ fn apply(
   student: StudentId,
   project: ProjectId,
 ) -> StudentId? {
+  proved require is_within_limits(course, places)
+  proved require student < places.size
+    and places[student] is none
+    and project < course.projects.size
+  claim is_within_limits(course, places)
+  claim every other, place in places {
+    place
+      == if result == other { none } else if other == student { project } else { old places[other] }
+  }
+
+  claim if result is some(loser) {
+    loser < places.size
+      and if loser == student {
+        is_shut_out(course, places, student, project)
+      } else {
+        old places[loser] is some(lost) and is_shut_out(course, places, loser, lost)
+      }
+  }
+
+  // Whoever has lost a project could never get it by applying again.
+  claim every other in 0..places.size {
+    every lost in 0..course.projects.size {
+      if is_shut_out(course, old places, other, lost) { is_shut_out(course, places, other, lost) }
+    }
+  }
+
   owner = course.projects[project].supervisor
   supervisor = course.supervisors[owner]
 
@@ -62,13 +103,30 @@ fn apply(
 
 // Returns each student's place once nobody is displaced. Nobody applies to a closed project.
 pub fn deferred_acceptance(course: Course, closed: [ProjectId]) -> List<Place> {
+  claim is_fair(course, closed, result)
+  claim terminates
+
   var places: List<Place> = List.filled(course.students.size, none)
 
   // How many of their choices each student has lost, which is also the position of their next one.
   var missed: List<Size> = List.filled(course.students.size, 0)
   for newcomer in 0..course.students.size {
+    invariant is_within_limits(course, places) and has_kept_track(course, closed, places, missed)
+    invariant every student in 0..newcomer { is_settled(course, places, missed, student) }
+    invariant every student in newcomer..places.size { places[student] is none }
+
     var applicant = newcomer
     while course.students[applicant].choices.get(missed[applicant]) is some(project) {
+      invariant is_within_limits(course, places) and has_kept_track(course, closed, places, missed)
+      invariant 0 <= applicant <= newcomer and places[applicant] is none
+      invariant every student in 0..newcomer + 1 {
+        student == applicant or is_settled(course, places, missed, student)
+      }
+
+      invariant every student in newcomer + 1..places.size { places[student] is none }
+
+      decreases choices_left(course, missed)
+
       if not closed.has(project) {
         applicant = apply(course, edit places, applicant, project) else break
       }
@@ -78,4 +136,35 @@ pub fn deferred_acceptance(course: Course, closed: [ProjectId]) -> List<Place> {
   }
 
   places
+}
+
+// Each student has lost their first `missed` choices for good, and any offer is from the next one.
+spec fn has_kept_track(
+  course: Course,
+  closed: [ProjectId],
+  places: [Place],
+  missed: [Size],
+) -> Bool {
+  places.size == course.students.size
+    and missed.size == places.size
+    and every id, student in course.students {
+      missed[id] <= student.choices.size
+        and (if places[id] is some(project) {
+          missed[id] < student.choices.size
+            and student.choices[missed[id]] == project
+            and not closed.has(project)
+        })
+        and every at in 0..missed[id] {
+          closed.has(student.choices[at]) or is_shut_out(course, places, id, student.choices[at])
+        }
+    }
+}
+
+// The student holds an offer, or has no choices left.
+spec fn is_settled(course: Course, places: [Place], missed: [Size], student: Int) -> Bool {
+  places[student] is not none or missed[student] == course.students[student].choices.size
+}
+
+spec fn choices_left(course: Course, missed: [Size]) -> Int {
+  course.students.sum(student => student.choices.size) - missed.sum()
 }
