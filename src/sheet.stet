@@ -1,0 +1,98 @@
+// The CSV files of a course, read as rows that know where they came from.
+import csv
+import unicode
+
+// A file's header has to begin with these columns.
+pub table Sheet | header: Str {
+  supervisors   | "supervisor,limit"
+  projects      | "project,supervisor,minimum,places"
+  choices       | "student"
+  rankings      | "supervisor,student,rank"
+}
+
+pub fn Sheet.file_name(self) -> Text { "{@name}.csv" }
+
+// Something in a file that the user has to mend.
+pub data Mistake { sheet: Sheet, line: Size, message: Text }
+
+pub Mistake is Shown {
+  fn text(self) -> Text { "{@sheet.file_name()}:{@line}: {@message}" }
+}
+
+// The cells are trimmed, and there's one for each column of the header.
+pub data Row { sheet: Sheet, line: Size, cells: List<Text> }
+
+// Returns the rows below the header, leaving out blank ones.
+pub fn Sheet.rows(self, text: Str) -> List<Row> {
+  var rows = @all_rows(text) catch e {
+    fail Mistake { sheet: self, line: e.line, message: "{e.kind.message()}" }
+  }
+
+  header = if rows.is_empty() { Row { sheet: self, line: 1, cells: [] } } else { rows.remove(0) }
+  columns = @header.split(',').map(column => "{column}")
+  if header.cells.first_items(columns.size).map(cell => cell.lower_ascii()) != columns {
+    fail header.mistake("the header has to begin with {@header}")
+  }
+
+  for edit row in rows {
+    if row.cells.size > header.cells.size {
+      fail row.mistake("this row has more cells than the header")
+    }
+
+    row.cells.grow_to(header.cells.size, "")
+  }
+
+  rows
+}
+
+fn Sheet.all_rows(self, text: Str) -> List<Row> {
+  var reader = csv.reader(text, ','), rows = List<Row>()
+  while reader.next() {
+    cells = reader.row.map(cell => "{unicode.trim(cell)}")
+    if cells.any(cell => not cell.is_empty()) {
+      rows.push(Row { sheet: self, line: reader.line, cells })
+    }
+  }
+
+  rows
+}
+
+pub fn Row.mistake(self, message: Str) -> Mistake {
+  Mistake { sheet: @sheet, line: @line, message }
+}
+
+pub fn Row.number(self, column: Size, what: Str) -> Size {
+  cell = @cells[column]
+  if cell.is_empty() or not cell.bytes.all(byte => byte.is_digit()) {
+    fail @mistake("the {what} has to be a whole number, and not \"{cell}\"")
+  }
+
+  if cell.to_int() is some(number) and Size.of(number) is some(size) { return size }
+  fail @mistake("the {what} is too large")
+}
+
+// Numbers names in the order that they're added, and finds them whatever their case.
+pub type Names { noun: Text, ids: Map<Text, Size> = Map() }
+
+pub fn Names.new(noun: Str) -> Names { Names { noun } }
+
+// Adds the name in this column of the row, and returns it as it's written.
+pub fn Names.add(edit self, row: Row, column: Size) -> Text {
+  name = row.cells[column]
+  if name.is_empty() { fail row.mistake("the {@noun} has no name") }
+  if name.char_list().any(char => char.is_unsafe_to_print()) {
+    fail row.mistake("the {@noun}'s name has a control character in it")
+  }
+
+  if @find(name) is not none { fail row.mistake("the {@noun} \"{name}\" is listed twice") }
+  @ids[unicode.name_key(name)] = @ids.size
+  name
+}
+
+pub fn Names.find(self, name: Str) -> Size? { @ids.get(unicode.name_key(name)) }
+
+// Returns the id of the name in this column of the row.
+pub fn Names.id(self, row: Row, column: Size) -> Size {
+  name = row.cells[column]
+  @find(name) else fail row.mistake("there's no {@noun} called \"{name}\"")
+}
