@@ -1,0 +1,72 @@
+import ./placement { place }
+import ./sheet { Mistake }
+
+fn valid_files() -> CourseFiles {
+  CourseFiles {
+    supervisors: "supervisor,limit\nLynch,3\nLiskov,2\n",
+    projects: "project,supervisor,minimum,places\nRaft,Liskov,1,2\nGossip,lynch,0,4\n",
+    choices: "student,1,2,3\nAnn,Gossip,,raft\nBo\n",
+    rankings: "supervisor,student,rank\nLiskov,ann,7\nLynch,Bo,1\n",
+  }
+}
+
+fn text_of(edit files: CourseFiles, sheet: Sheet) -> edit Text {
+  match sheet {
+    :supervisors => files.supervisors
+    :projects => files.projects
+    :choices => files.choices
+    :rankings => files.rankings
+  }
+}
+
+// Returns what's wrong once this line is added to one of the valid files.
+fn complaint(sheet: Sheet, line: Str) -> Text {
+  var files = valid_files()
+  text_of(edit files, sheet).add(line)
+  _ = read_course(files) catch mistake { return "{mistake}" }
+  "none"
+}
+
+test "the four files make a course" {
+  expect read_course(valid_files()) == Course {
+    supervisors: [
+      Supervisor { name: "Lynch", limit: 3, ranks: [none, 1] },
+      Supervisor { name: "Liskov", limit: 2, ranks: [7, none] },
+    ],
+    projects: [
+      Project { name: "Raft", supervisor: 1, minimum: 1, places: 2 },
+      Project { name: "Gossip", supervisor: 0, minimum: 0, places: 4 },
+    ],
+    students: [Student { name: "Ann", choices: [1, 0] }, Student { name: "Bo", choices: [] }],
+  }
+}
+
+test "each kind of mistake is refused" {
+  (sheet, line, message) = each(
+    (Sheet.supervisors, "LYNCH,1", `the supervisor "LYNCH" is listed twice`),
+    (Sheet.supervisors, "Gray", `the limit has to be a whole number, and not ""`),
+    (Sheet.projects, "Raft,Lynch,1,1", `the project "Raft" is listed twice`),
+    (Sheet.projects, "Paxos,Gray,1,1", `there's no supervisor called "Gray"`),
+    (Sheet.projects, "Paxos,Lynch,2,1", "the minimum is more than the number of places"),
+    (Sheet.choices, "Ann,Raft", `the student "Ann" is listed twice`),
+    (Sheet.choices, ",Raft", "the student has no name"),
+    (Sheet.choices, "Cy,Paxos", `there's no project called "Paxos"`),
+    (Sheet.choices, "Cy,Raft,raft", `"raft" is chosen twice`),
+    (Sheet.rankings, "Gray,Ann,1", `there's no supervisor called "Gray"`),
+    (Sheet.rankings, "Lynch,Cy,1", `there's no student called "Cy"`),
+    (Sheet.rankings, "Lynch,Ann,0", "ranks start at 1"),
+    (Sheet.rankings, "Lynch,Bo,2", `Lynch has already ranked "Bo"`),
+  )
+  expect complaint(sheet, line) == "{sheet.file_name()}:4: {message}"
+}
+
+test "a damaged file is refused or placed, and never crashes" (position: u8, byte: u8?) {
+  var files = valid_files()
+  edit text = text_of(edit files, each(Sheet.supervisors, :projects, :choices, :rankings))
+  var bytes = copy text.bytes
+  at = Int(position) % bytes.size
+  if byte is some(new_byte) { bytes[at] = new_byte } else { bytes.truncate(at) }
+  text = bytes.utf8_lossy()
+  course = read_course(files) catch Mistake(_) { return }
+  expect place(course).places.size == course.students.size
+}
