@@ -16,6 +16,7 @@ fn text_of(edit files: CourseFiles, sheet: Sheet) -> edit Text {
     :projects => files.projects
     :choices => files.choices
     :rankings => files.rankings
+    :lottery => panic("the lottery is read separately")
   }
 }
 

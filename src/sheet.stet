@@ -8,6 +8,7 @@ pub table Sheet | header: Str {
   projects      | "project,supervisor,minimum,places"
   choices       | "student"
   rankings      | "supervisor,student,rank"
+  lottery       | "kind,name"
 }
 
 pub fn Sheet.file_name(self) -> Text { "{@name}.csv" }
