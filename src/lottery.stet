@@ -23,20 +23,28 @@ pub fn read_lottery(text: Str) -> Lottery {
   lottery
 }
 
-pub fn Lottery.to_csv(self) -> Text {
+// Returns the file's text with these names added. What it held is kept as it was written.
+pub fn Lottery.appended_to(self, recorded: Str) -> Text {
+  claim recorded.bytes.is_prefix_of(result.bytes)
+
   var writer = csv.Writer.for_programs(',', line_ending: :lf)
   for name in @students { writer.write_row(["student", name]) }
   for name in @projects { writer.write_row(["project", name]) }
-  "{Sheet.lottery.header}\n{writer.take_text()}"
+  rows = writer.take_text()
+  if rows.is_empty() or recorded.ends_with("\n") {
+    "{recorded}{rows}"
+  } else {
+    "{recorded}\n{rows}"
+  }
 }
 
-// Adds whoever is missing at the end, in a random order.
-pub fn Lottery.draw(edit self, course: Course, edit rng: random.Rng) {
-  // Drawing again never changes anyone's turn.
-  claim (old @students).is_prefix_of(@students) and (old @projects).is_prefix_of(@projects)
-
-  @students.append(newcomers(@students, course.students.map(student => student.name), edit rng))
-  @projects.append(newcomers(@projects, course.projects.map(project => project.name), edit rng))
+// Returns the students and projects that this lottery lacks, in a random order.
+pub fn Lottery.draw_missing(self, course: Course, seed: Int) -> Lottery {
+  var rng = random.new(seed)
+  Lottery {
+    students: newcomers(@students, course.students.map(student => student.name), edit rng),
+    projects: newcomers(@projects, course.projects.map(project => project.name), edit rng),
+  }
 }
 
 fn newcomers(drawn: [Text], take names: List<Text>, edit rng: random.Rng) -> List<Text> {

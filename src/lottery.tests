@@ -5,15 +5,11 @@ fn three_by_three() -> Course {
   course_of([(3, [1, 2, none])], [(0, 0, 1), (0, 0, 2), (0, 0, 3)], [[0, 1], [2], []])
 }
 
-fn drawn(course: Course, seed: Int) -> Lottery {
-  var lottery = Lottery {}, rng = random.new(seed)
-  lottery.draw(course, edit rng)
-  lottery
-}
+fn drawn(course: Course, seed: Int) -> Lottery { Lottery {}.draw_missing(course, seed) }
 
 test "a lottery reads back as it was written" {
   lottery = Lottery { students: ["Lee, Ann", `Bo "B"`, "=Cy"], projects: ["Raft", "=Cy"] }
-  expect read_lottery(lottery.to_csv()) == lottery
+  expect read_lottery(lottery.appended_to("kind,name\n")) == lottery
 }
 
 test "a repeated name or an unknown kind is refused" {
@@ -23,8 +19,10 @@ test "a repeated name or an unknown kind is refused" {
 }
 
 test "a late student goes after those who were already drawn" {
-  var lottery = Lottery { students: ["STUDENT2", "gone", "student0"] }, rng = random.new(1)
-  lottery.draw(three_by_three(), edit rng)
+  recorded =
+    "kind,name,note\nstudent,STUDENT2,by hand\nstudent,gone\nstudent,student0" + each("", "\n")
+  added = read_lottery(recorded).draw_missing(three_by_three(), 1)
+  lottery = read_lottery(added.appended_to(recorded))
   expect lottery.students == ["STUDENT2", "gone", "student0", "student1"]
   expect lottery.projects.sorted() == ["project0", "project1", "project2"]
 }
