@@ -43,6 +43,17 @@ pub fn Supervisor.prefers(self, student: StudentId, other: StudentId) -> Bool {
   }
 }
 
+// Counts the students who chose one of this supervisor's projects, but have no rank from them.
+pub fn Course.unranked_applicants(self, supervisor: SupervisorId) -> Size {
+  var count = 0
+  for id, student in @students {
+    has_applied = student.choices.any(choice => @projects[choice].supervisor == supervisor)
+    if has_applied and @supervisors[supervisor].ranks[id] is none { count += 1 }
+  }
+
+  count
+}
+
 test "rank comes before the lottery, and unranked students come last" {
   supervisor = Supervisor { name: "Lamport", limit: 1, ranks: [none, 2, 1, 2, none] }
   best_first = [2, 1, 3, 0, 4]

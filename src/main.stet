@@ -3,16 +3,21 @@ import cli
 import io
 import system
 import ./course { Course }
-import ./lottery { Lottery, read_lottery }
+import ./groups { groups_report }
+import ./lottery { Lottery, NotDrawn, read_lottery }
+import ./placement { place }
 import ./reading { CourseFiles, read_course }
 import ./sheet { Mistake, Sheet }
 
 // Places students on course projects. COURSE is a folder that holds supervisors.csv, projects.csv,
 // choices.csv and rankings.csv.
 type Command =
-  | draw(course: cli.File)  // record the lottery order that settles ties, in lottery.csv
+  | draw(course: cli.File)   // record the lottery order that settles ties, in lottery.csv
+  | place(course: cli.File)  // print the groups
 
 Command is cli.Cli
+
+data NoLottery {}
 
 fn path_of(folder: Path, sheet: Sheet) -> Path { "{folder}/{sheet.file_name()}" }
 
@@ -23,6 +28,15 @@ fn load_course(folder: Path) -> Course {
     choices: io.read_text(path_of(folder, :choices)),
     rankings: io.read_text(path_of(folder, :rankings)),
   })
+}
+
+fn load_in_lottery_order(folder: Path) -> Course {
+  course = load_course(folder)
+  recorded = io.read_text(path_of(folder, :lottery)) catch io.Error { reason: :missing, .. } {
+    fail NoLottery {}
+  }
+
+  read_lottery(recorded).arrange(course)
 }
 
 fn draw(folder: Path) {
@@ -46,9 +60,25 @@ fn draw(folder: Path) {
   io.write_stdout("Added {students} and {projects} to lottery.csv.\n")
 }
 
+fn warn_of_unranked(course: Course) {
+  for id, supervisor in course.supervisors {
+    count = course.unranked_applicants(id)
+    if count == 0 { continue }
+    applicants = count.with_noun("applicant, who comes", "applicants, who come")
+    io.print_error("placement: {supervisor.name} hasn't ranked {applicants} last")
+  }
+}
+
+fn print_groups(folder: Path) {
+  course = load_in_lottery_order(folder)
+  warn_of_unranked(course)
+  io.write_stdout(groups_report(course, place(course)))
+}
+
 fn run(command: Command) {
   match command {
     :draw(course) => draw(course.path())
+    :place(course) => print_groups(course.path())
   }
 }
 
@@ -61,6 +91,9 @@ fn main() -> u8 {
   run(command) catch failure {
     return match failure {
       Mistake(mistake) => report_error(1, "{mistake}")
+      NoLottery(_) => report_error(1, "there's no lottery.csv yet, so run the draw command first")
+      NotDrawn(missing) =>
+        report_error(1, "\"{missing.name}\" isn't in lottery.csv, so run the draw command again")
       io.Error(reason) => report_error(2, "{reason}")
     }
   }

@@ -51,6 +51,19 @@ fn with_course(scene: fn()) {
   )
 }
 
+fn record_lottery(students: [Str]) {
+  var text = "kind,name\nproject,Raft\nproject,Paxos\nproject,Gossip\nproject,Clocks\n"
+  for student in students { text.add("student,{student}\n") }
+  write_file("c/lottery.csv", text)
+}
+
+fn with_drawn_course(scene: fn()) {
+  with_course(() => {
+    record_lottery(["Ed", "Di", "Cy", "Bo", "Ann"])
+    scene()
+  })
+}
+
 fn saved_lottery() -> Text { read_file("c/lottery.csv") else panic("there's no lottery") }
 
 fn refusal(exit_code: u8, message: Str) -> CommandResult {
@@ -107,5 +120,58 @@ test "a mistake exits with 1, and a file that can't be read with 2" with scenari
     expect run_command("draw c") == refusal(1, `choices.csv:7: there's no project called "Rafts"`)
     expect run_command("draw x") == refusal(2, `"x/supervisors.csv": no such file or folder`)
     expect run_command("").exit_code == 2
+  })
+}
+
+const expected_groups = """
+  Gossip (Liskov): 2 of 3 places
+    Bo
+    Di
+
+  Paxos (Lynch): 0 of 2 places
+
+  Raft (Lynch): 2 of 2 places
+    Ann
+    Cy
+
+  Closed, in this order:
+    Clocks
+
+  Without a place:
+    Ed
+
+  Placed 4 of 5 students.
+
+  """
+
+test "the groups are printed" with scenarios {
+  with_drawn_course(() => {
+    expect run_command("place c") == CommandResult { stdout: expected_groups }
+  })
+}
+
+test "the recorded lottery decides who wins a tie" with scenarios {
+  with_course(() => {
+    record_lottery(["Ed", "Di", "Bo", "Cy", "Ann"])
+    expect run_command("place c").stdout.contains("Raft (Lynch): 2 of 2 places\n  Ann\n  Bo\n")
+  })
+}
+
+test "nobody is placed until everyone is in the lottery" with scenarios {
+  with_course(() => {
+    expect run_command("place c")
+      == refusal(1, "there's no lottery.csv yet, so run the draw command first")
+    record_lottery(["Ed", "Di", "Bo", "Ann"])
+    expect run_command("place c")
+      == refusal(1, `"Cy" isn't in lottery.csv, so run the draw command again`)
+  })
+}
+
+test "an unranked applicant comes last, with a warning" with scenarios {
+  with_drawn_course(() => {
+    write_file("c/rankings.csv", rankings.replace("Lynch,Ann,1\n", ""))
+    result = run_command("place c")
+    expect result.stderr == "placement: Lynch hasn't ranked 1 applicant, who comes last\n"
+    expect result.stdout.contains("Raft (Lynch): 2 of 2 places\n  Bo\n  Cy\n")
   })
 }

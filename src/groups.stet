@@ -1,0 +1,45 @@
+// The report of who is on which project. It's in order of names, so that it gives away no ranking.
+import unicode
+import ./course { Course, Place, ProjectId }
+import ./placement { Placement }
+
+pub fn groups_report(course: Course, placement: Placement) -> Text {
+  var ids: List<ProjectId> = List.filled_by(course.projects.size, id => id)
+  ids.sort_by(id => unicode.name_key(course.projects[id].name))
+
+  var sections = List<Text>()
+  for id in ids {
+    if placement.closed.has(id) { continue }
+    project = course.projects[id]
+    members = students_on(course, placement, id)
+    supervisor = course.supervisors[project.supervisor].name
+    places = project.places.with_noun("place", "places")
+    sections.push(section("{project.name} ({supervisor}): {members.size} of {places}", members))
+  }
+
+  closed = placement.closed.map(id => course.projects[id].name)
+  if not closed.is_empty() { sections.push(section("Closed, in this order:", closed)) }
+
+  unplaced = students_on(course, placement, none)
+  if not unplaced.is_empty() { sections.push(section("Without a place:", unplaced)) }
+
+  total = course.students.size
+  sections.push("Placed {total - unplaced.size} of {total.with_noun("student", "students")}.\n")
+  sections.join("\n")
+}
+
+fn students_on(course: Course, placement: Placement, wanted: Place) -> List<Text> {
+  var names = List<Text>()
+  for id, student in course.students {
+    if placement.places[id] == wanted { names.push(student.name) }
+  }
+
+  names.sort_by(name => unicode.name_key(name))
+  names
+}
+
+fn section(heading: Str, names: [Text]) -> Text {
+  var text = "{heading}\n"
+  for name in names { text.add("  {name}\n") }
+  text
+}
