@@ -2,8 +2,10 @@
 import cli
 import io
 import system
+import unicode
 import ./course { Course }
 import ./groups { groups_report }
+import ./letter { letter }
 import ./lottery { Lottery, NotDrawn, read_lottery }
 import ./placement { place }
 import ./reading { CourseFiles, read_course }
@@ -12,12 +14,14 @@ import ./sheet { Mistake, Sheet }
 // Places students on course projects. COURSE is a folder that holds supervisors.csv, projects.csv,
 // choices.csv and rankings.csv.
 type Command =
-  | draw(course: cli.File)   // record the lottery order that settles ties, in lottery.csv
+  | draw(course: cli.File)  // record the lottery order that settles ties, in lottery.csv
   | place(course: cli.File)  // print the groups
+  | explain(course: cli.File, student: Text?)  // print one student's explanation, or everyone's
 
 Command is cli.Cli
 
 data NoLottery {}
+data UnknownStudent { name: Text }
 
 fn path_of(folder: Path, sheet: Sheet) -> Path { "{folder}/{sheet.file_name()}" }
 
@@ -75,10 +79,30 @@ fn print_groups(folder: Path) {
   io.write_stdout(groups_report(course, place(course)))
 }
 
+fn print_letters(folder: Path, student: Text?) {
+  course = load_in_lottery_order(folder)
+  placement = place(course)
+  if student is some(name) {
+    key = unicode.name_key(name)
+    id = course.students.find_where(listed => unicode.name_key(listed.name) == key)
+      else fail UnknownStudent { name }
+    io.write_stdout(letter(course, placement, id))
+    return
+  }
+
+  var letters = List<(Text, Text)>()
+  for id, listed in course.students {
+    letters.push((unicode.name_key(listed.name), letter(course, placement, id)))
+  }
+
+  io.write_stdout(letters.sorted().map(((_, text)) => text).join("\n"))
+}
+
 fn run(command: Command) {
   match command {
     :draw(course) => draw(course.path())
     :place(course) => print_groups(course.path())
+    :explain(course, student) => print_letters(course.path(), student)
   }
 }
 
@@ -94,6 +118,7 @@ fn main() -> u8 {
       NoLottery(_) => report_error(1, "there's no lottery.csv yet, so run the draw command first")
       NotDrawn(missing) =>
         report_error(1, "\"{missing.name}\" isn't in lottery.csv, so run the draw command again")
+      UnknownStudent(unknown) => report_error(1, "there's no student called \"{unknown.name}\"")
       io.Error(reason) => report_error(2, "{reason}")
     }
   }

@@ -175,3 +175,48 @@ test "an unranked applicant comes last, with a warning" with scenarios {
     expect result.stdout.contains("Raft (Lynch): 2 of 2 places\n  Bo\n  Cy\n")
   })
 }
+
+const letters: List<(Text, Text)> = [
+  ("Ann", "You have a place on Raft with Lynch, your choice 1.\n"),
+  (
+    "Bo",
+    """
+      You have a place on Gossip with Liskov, your choice 2.
+        Choice 1, Raft: It is full. Everyone on it was ranked above you, or tied with you and ahead in the lottery.
+
+      """,
+  ),
+  ("Cy", "You have a place on Raft with Lynch, your choice 1.\n"),
+  (
+    "Di",
+    """
+      You have a place on Gossip with Liskov, your choice 3.
+        Choice 1, Clocks: It was closed, as its group was below the minimum of 2.
+        Choice 2, Raft: It is full. Everyone on it was ranked above you.
+
+      """,
+  ),
+  (
+    "Ed",
+    """
+      You have no place on any project that you chose.
+        Choice 1, Paxos: Lynch has reached their limit of 2 students across all their projects. Everyone they took was ranked above you.
+        Choice 2, Raft: It is full. Everyone on it was ranked above you.
+
+      """,
+  ),
+]
+
+test "explanations are printed for one student or for all" with scenarios {
+  with_drawn_course(() => {
+    for (name, body) in letters {
+      expect run_command("explain c {name.lower_ascii()}")
+        == CommandResult { stdout: "Private: for {name}\n{body}" }
+    }
+
+    expect run_command("explain c").stdout
+      == letters.map(((name, body)) => "Private: for {name}\n{body}").join("\n")
+    expect run_command("explain c Flo") == refusal(1, `there's no student called "Flo"`)
+    expect run_command("explain c ''") == refusal(1, `there's no student called ""`)
+  })
+}

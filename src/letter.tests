@@ -1,0 +1,46 @@
+import ./placement { place }
+import ./samples { course_of, random_course }
+
+fn letter_of(course: Course, id: StudentId) -> Text { letter(course, place(course), id) }
+
+test "a student who chose nothing is told so" {
+  expect letter_of(course_of([], [], [[]]), 0)
+    == "Private: for student0\nYou have no place, because you chose no projects.\n"
+}
+
+test "a limit of 0 isn't blamed on other students" {
+  course = course_of([(0, [1]), (1, [1])], [(0, 0, 1), (1, 0, 0)], [[0, 1]])
+  expect letter_of(course, 0) == """
+    Private: for student0
+    You have no place on any project that you chose.
+      Choice 1, project0: supervisor0 is taking no students.
+      Choice 2, project1: It offers no places.
+
+    """
+}
+
+test "a letter has a line for each higher choice, and names no other student" (seed: u32) {
+  course = random_course(seed, 12, 6)
+  placement = place(course)
+  for id, student in course.students {
+    text = letter(course, placement, id)
+    lines = text.lines()
+    expect lines[0] == "Private: for {student.name}"
+    for digit in 0..10 {
+      expect not lines[1..].any(line => line.contains("student{digit}"))
+    }
+
+    var higher = 0
+    for choice in student.choices {
+      if placement.places[id] == choice {
+        expect lines[1].starts_with("You have a place on project{choice} with ")
+        break
+      }
+
+      higher += 1
+      expect lines[higher + 1].starts_with("  Choice {higher}, project{choice}: ")
+    }
+
+    expect text.count("\n") == higher + 2
+  }
+}
