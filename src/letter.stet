@@ -26,6 +26,23 @@ pub proof fn letter_hides_other_choices(
   claim letter(course, placement, id) == letter(other, placement, id)
 }
 
+const awkward_in_file_names = ascii_set(`%/\:*?"<>|`)
+
+// Escapes what a file's name can't hold, in such a way that no two students share a file.
+pub fn letter_file_name(student_name: Str) -> Text {
+  var name = List<u8>()
+  for at, byte in student_name.bytes {
+    would_hide_file = at == 0 and byte == '.'
+    if would_hide_file or awkward_in_file_names.has(byte) {
+      name.extend("%{byte.hex(2)}")
+    } else {
+      name.push(byte)
+    }
+  }
+
+  "{name.into_text() else panic("only ASCII was replaced")}.txt"
+}
+
 fn compose(
   supervisors: [Supervisor],
   projects: [Project],

@@ -44,3 +44,9 @@ test "a letter has a line for each higher choice, and names no other student" (s
     expect text.count("\n") == higher + 2
   }
 }
+
+test "a letter's file is named after its student, and stays in the folder" {
+  expect letter_file_name("Zoë O'Neil Jr.") == "Zoë O'Neil Jr..txt"
+  expect letter_file_name("../a") == "%2e.%2fa.txt"
+  expect letter_file_name("a%2fb") == "a%252fb.txt"
+}

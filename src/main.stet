@@ -1,13 +1,16 @@
 // The command line, and all reading and writing of files.
 import cli
+import error
+import file_trees
 import io
 import system
 import unicode
 import ./course { Course }
+import ./fairness { is_fair }
 import ./groups { groups_report }
-import ./letter { letter }
+import ./letter { letter, letter_file_name }
 import ./lottery { Lottery, NotDrawn, read_lottery }
-import ./placement { place }
+import ./placement { Placement, place }
 import ./reading { CourseFiles, read_course }
 import ./sheet { Mistake, Sheet }
 
@@ -15,10 +18,15 @@ import ./sheet { Mistake, Sheet }
 // choices.csv and rankings.csv.
 type Command =
   | draw(course: cli.File)  // record the lottery order that settles ties, in lottery.csv
-  | place(course: cli.File)  // print the groups
+  | place(course: cli.File, PlaceOptions)  // print the groups
   | explain(course: cli.File, student: Text?)  // print one student's explanation, or everyone's
 
+data PlaceOptions {
+  letters: cli.File?,  // also save each student's explanation, in this new folder
+}
+
 Command is cli.Cli
+PlaceOptions is cli.Cli { letters as "--letters FOLDER" }
 
 data NoLottery {}
 data UnknownStudent { name: Text }
@@ -73,10 +81,30 @@ fn warn_of_unranked(course: Course) {
   }
 }
 
-fn print_groups(folder: Path) {
+// The folder has to be new and appears whole or not at all, so it never mixes two runs' letters.
+fn save_letters(folder: Path, course: Course, placement: Placement) {
+  proved require is_fair(course, placement.closed, placement.places)
+
+  options = system.TreeOptions {
+    max_total_bytes: Size.largest(),
+    max_entries: Size.largest(),
+    mode: 0o600,
+  }
+
+  file_trees.save_tree_with(folder, options, (edit tree) => {
+    for id, student in course.students {
+      text = letter(course, placement, id)
+      tree.add_file(letter_file_name(student.name), fill: add => add(text))
+    }
+  })
+}
+
+fn print_groups(folder: Path, letters: Path?) {
   course = load_in_lottery_order(folder)
   warn_of_unranked(course)
-  io.write_stdout(groups_report(course, place(course)))
+  placement = place(course)
+  if letters is some(to) { save_letters(to, course, placement) }
+  io.write_stdout(groups_report(course, placement))
 }
 
 fn print_letters(folder: Path, student: Text?) {
@@ -101,7 +129,7 @@ fn print_letters(folder: Path, student: Text?) {
 fn run(command: Command) {
   match command {
     :draw(course) => draw(course.path())
-    :place(course) => print_groups(course.path())
+    :place(course, options) => print_groups(course.path(), options.letters?.path())
     :explain(course, student) => print_letters(course.path(), student)
   }
 }
@@ -119,6 +147,8 @@ fn main() -> u8 {
       NotDrawn(missing) =>
         report_error(1, "\"{missing.name}\" isn't in lottery.csv, so run the draw command again")
       UnknownStudent(unknown) => report_error(1, "there's no student called \"{unknown.name}\"")
+      error.Error(reason) =>
+        report_error(2, "the letters weren't saved: {reason.operator_message()}")
       io.Error(reason) => report_error(2, "{reason}")
     }
   }

@@ -220,3 +220,28 @@ test "explanations are printed for one student or for all" with scenarios {
     expect run_command("explain c ''") == refusal(1, `there's no student called ""`)
   })
 }
+
+test "each student's letter is saved in a file of its own" with scenarios {
+  with_drawn_course(() => {
+    expect run_command("place c --letters out") == CommandResult { stdout: expected_groups }
+    for (name, body) in letters {
+      expect read_file("out/{name}.txt") == "Private: for {name}\n{body}"
+    }
+  })
+}
+
+test "letters never go into a folder that's already there" with scenarios {
+  with_drawn_course(() => {
+    expect run_command("place c --letters c")
+      == refusal(2, "the letters weren't saved: c: it already exists")
+    expect read_file("c/choices.csv") == choices and read_file("c/Ann.txt") is none
+  })
+}
+
+test "whatever fails, all the letters are saved or none" with scenarios {
+  with_drawn_course(() => check_all_or_nothing("place c --letters out"))
+}
+
+test "two runs at once don't mix their letters" with scenarios {
+  with_drawn_course(() => check_concurrent("place c --letters out", "place c --letters out"))
+}

@@ -6,7 +6,7 @@ mkdir course
 echo 'supervisor,limit' > course/supervisors.csv
 echo 'project,supervisor,minimum,places' > course/projects.csv
 echo 'supervisor,student,rank' > course/rankings.csv
-{ echo student; seq 50; } > course/choices.csv
+{ echo student; seq 46; printf '%s\n' .. ../up .git/x Zoë; } > course/choices.csv
 cp -R course other
 
 # Separate draws are random.
@@ -14,3 +14,11 @@ cp -R course other
 "$PROGRAM" draw other
 test "$(wc -l < course/lottery.csv)" -eq 51
 if cmp -s course/lottery.csv other/lottery.csv; then echo 'two draws gave the same order'; exit 1; fi
+
+# Every student gets a letter inside the folder, whatever their name, and only the owner can read it.
+umask 022
+"$PROGRAM" place course --letters letters > groups
+test "$(ls letters | wc -l)" -eq 50
+test "$(ls -l letters | grep -c '^-rw-------')" -eq 50
+ls -ld letters | grep -q '^drwx------'
+"$PROGRAM" explain course ../up | cmp - 'letters/%2e.%2fup.txt'
