@@ -5,7 +5,8 @@
   undersubscribed below it. The spec gives no order, and the order changes who gets a place. The one
   chosen tries to keep projects running, but doesn't always place the most students possible.
 - **May a closed project reopen?** It doesn't, even if students who lose their places in later
-  closings would have brought it up to its minimum.
+  closings would have brought it up to its minimum. In 60 generated courses of 200 students, that
+  left 3 of some 970 closed projects that unplaced students could have filled.
 - **What if a supervisor leaves an applicant unranked?** They tie for last with that supervisor, so an
   oversight can't bar a student from an empty place. A supervisor has no way to refuse a student.
 - **How private can an explanation be?** The groups show that each member chose their project, and a
@@ -20,3 +21,21 @@
 5. No project runs below its minimum, and a project closes only when it's below it, one at a time.
 6. I'm told a true reason for every higher choice that I missed.
 7. My explanation never reveals another student's choices.
+
+## Other rules that a user would notice
+- Names match whatever their case, and whichever way an accent was typed. Two students with the same
+  name need something to tell them apart, such as a student number. A name can't hold a control
+  character.
+- An unknown or repeated name stops the run at the first such mistake, with its file and line. The
+  exception is a name in lottery.csv that has left the course, which is passed over.
+- Blank rows and cells among the choices are skipped, so later choices move up. In the other files,
+  columns after the required ones are ignored.
+- A student can't rank two projects equally. One who chose nothing is listed without a place.
+- A supervisor has one ranking for all their projects. `place` warns of each supervisor who left
+  applicants unranked.
+- A limit or a number of places may be 0. A project whose minimum is 0 never closes, even if it's empty.
+- Groups and their members are printed in order of names, so that they give away no ranking.
+- An explanation names no other student, and gives no count of applicants.
+- Only the lottery is saved between runs. `explain` places everyone afresh from the files as they are.
+- The folder for `--letters` has to be new, and only its owner can read it. Each file is NAME.txt, with
+  `%` escapes for what a file's name can't hold. If the letters can't be saved, no groups are printed.

@@ -1,0 +1,3 @@
+supervisor,limit
+Lynch,2
+Liskov,4
