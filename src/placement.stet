@@ -1,4 +1,5 @@
 // Closes undersubscribed projects one at a time, and places everyone afresh after each.
+import ./closing { closes_before, is_hopeless, is_next_to_close, is_undersubscribed, shortfall }
 import ./course { Course, Place, ProjectId }
 import ./fairness { is_fair, is_ranked_higher, size_of, would_rather }
 import ./matching { deferred_acceptance, group_size }
@@ -14,6 +15,8 @@ pub data Placement {
 type Shortage = hopeless | short | empty
 
 fn shortage(course: Course, id: ProjectId, size: Size) -> Shortage {
+  claim (result is :hopeless) == is_hopeless(course, id)
+
   project = course.projects[id]
   applicants = course.students.count(student => student.choices.has(id))
   if min(applicants, course.supervisors[project.supervisor].limit) < project.minimum {
@@ -27,13 +30,32 @@ fn shortage(course: Course, id: ProjectId, size: Size) -> Shortage {
 
 // Within a kind, the project furthest below its minimum closes, and then the last in the lottery.
 fn next_to_close(course: Course, placement: Placement) -> ProjectId? {
-  claim if result is some(id) { is_undersubscribed(course, placement, id) }
+  claim if result is some(id) {
+    is_next_to_close(course, placement.closed, placement.places, id)
+  }
+
   claim if result is none {
-    every id in 0..course.projects.size { not is_undersubscribed(course, placement, id) }
+    every id in 0..course.projects.size {
+      not is_undersubscribed(course, placement.closed, placement.places, id)
+    }
   }
 
   var first: (Int, Int, ProjectId)? = none
   for id, project in course.projects {
+    invariant if first is some((kind, lacking, best)) {
+      best < id
+        and is_undersubscribed(course, placement.closed, placement.places, best)
+        and kind == -Int(shortage(course, best, group_size(placement.places, best)))
+        and lacking == shortfall(course, placement.places, best)
+    }
+
+    invariant every other in 0..id {
+      if is_undersubscribed(course, placement.closed, placement.places, other) {
+        first is some((_, _, best))
+          and (best == other or closes_before(course, placement.places, best, other))
+      }
+    }
+
     size = group_size(placement.places, id)
     if size >= project.minimum or placement.closed.has(id) { continue }
     urgency = (-Int(shortage(course, id, size)), project.minimum - size, id)
@@ -48,7 +70,10 @@ pub fn place(course: Course) -> Placement {
   claim terminates
   claim is_fair(course, result.closed, result.places)
   claim result.places == deferred_acceptance(course, result.closed)
-  claim every id in 0..course.projects.size { not is_undersubscribed(course, result, id) }
+  claim every id in 0..course.projects.size {
+    not is_undersubscribed(course, result.closed, result.places, id)
+  }
+
   claim were_closed_in_turn(course, result.closed)
 
   // The harm to avoid: a student finds someone ranked below them on a project that they wanted
@@ -59,6 +84,16 @@ pub fn place(course: Course) -> Placement {
         if place == choice and would_rather(student, at, result.places[id]) {
           not is_ranked_higher(course.supervisors[course.projects[choice].supervisor], id, other)
         }
+      }
+    }
+  }
+
+  // Another harm: a project that could have run is closed, while students who might have saved it
+  // are held on one that never could.
+  claim every turn, id in result.closed {
+    every other in 0..course.projects.size {
+      if is_hopeless(course, other) and not is_hopeless(course, id) {
+        result.closed[..turn].has(other)
       }
     }
   }
@@ -77,17 +112,10 @@ pub fn place(course: Course) -> Placement {
   placement
 }
 
-spec fn is_undersubscribed(course: Course, placement: Placement, id: ProjectId) -> Bool {
-  id < course.projects.size
-    and not placement.closed.has(id)
-    and size_of(placement.places, id) < course.projects[id].minimum
-}
-
-// Each project was below its minimum once all the earlier closings had taken effect.
+// Each project was the next to close once all the earlier closings had taken effect.
 spec fn were_closed_in_turn(course: Course, closed: [ProjectId]) -> Bool {
   every turn, id in closed {
-    id < course.projects.size
-      and size_of(deferred_acceptance(course, closed[..turn]), id) < course.projects[id].minimum
+    is_next_to_close(course, closed[..turn], deferred_acceptance(course, closed[..turn]), id)
   }
 }
 
