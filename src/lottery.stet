@@ -3,7 +3,10 @@ import csv
 import random
 import unicode
 import ./course { Course, Student, Supervisor }
-import ./sheet { Names, Sheet }
+import ./ordering {
+  has_drawn_all, is_drawn, is_drawn_no_later, is_in_order, is_renumbering, lists_each_once,
+}
+import ./sheet { Names, Row, Sheet }
 
 // The winners come first. A name that has left the course stays, and keeps its turn if it returns.
 pub data Lottery { students: List<Text> = [], projects: List<Text> = [] }
@@ -11,8 +14,18 @@ pub data Lottery { students: List<Text> = [], projects: List<Text> = [] }
 pub data NotDrawn { name: Text }
 
 pub fn read_lottery(text: Str) -> Lottery {
+  claim if succeeds {
+    Sheet.lottery.rows(text) returns rows
+      and result.students == names_of(rows, "student")
+      and result.projects == names_of(rows, "project")
+  }
+
   var lottery = Lottery {}, students = Names("student"), projects = Names("project")
-  for row in Sheet.lottery.rows(text) {
+  listed = Sheet.lottery.rows(text)
+  for at, row in listed {
+    invariant lottery.students == names_of(listed[..at], "student")
+    invariant lottery.projects == names_of(listed[..at], "project")
+
     match row.cells[0].lower_ascii() {
       "student" => lottery.students.push(students.add(row, 1))
       "project" => lottery.projects.push(projects.add(row, 1))
@@ -21,6 +34,13 @@ pub fn read_lottery(text: Str) -> Lottery {
   }
 
   lottery
+}
+
+// The names on the rows of this kind, from the top down.
+spec fn names_of(rows: [Row], kind: Str) -> [Text] {
+  rows
+    .filter(row => row.cells.size > 1 and row.cells[0].lower_ascii() == kind)
+    .map(row => row.cells.get(1) else "")
 }
 
 // Returns the file's text with these names added. What it held is kept as it was written.
@@ -56,10 +76,36 @@ fn newcomers(drawn: [Text], take names: List<Text>, edit rng: random.Rng) -> Lis
 
 // Returns the same course, renumbered so that its students and projects are in lottery order.
 pub fn Lottery.arrange(self, course: Course) -> Course {
-  student_order = order(@students, course.students.map(student => student.name))
-  project_order = order(@projects, course.projects.map(project => project.name))
+  claim succeeds == has_drawn_all(self, course)
+  claim if succeeds { is_in_order(self, result) }
+  claim if succeeds {
+    any students: List<Size> {
+      any projects: List<Size> { is_renumbering(course, result, students, projects) }
+    }
+  }
+
+  renumber(
+    course,
+    order(@students, course.students.map(student => student.name)),
+    order(@projects, course.projects.map(project => project.name)),
+  )
+}
+
+fn renumber(course: Course, student_order: [Size], project_order: [Size]) -> Course {
+  proved require lists_each_once(student_order, course.students.size)
+  proved require lists_each_once(project_order, course.projects.size)
+  claim is_renumbering(course, result, student_order, project_order)
+
   var new_project_ids: List<Size> = List.filled(project_order.size, 0)
-  for new_id, old_id in project_order { new_project_ids[old_id] = new_id }
+  for new_id, old_id in project_order {
+    invariant every done in 0..new_id { new_project_ids[project_order[done]] == done }
+
+    new_project_ids[old_id] = new_id
+  }
+
+  prove every old_id, new_id in new_project_ids {
+    new_id < project_order.size and project_order[new_id] == old_id
+  }
 
   Course {
     supervisors: course.supervisors.map(supervisor => Supervisor {
@@ -76,6 +122,16 @@ pub fn Lottery.arrange(self, course: Course) -> Course {
 
 // Returns the positions in `names`, in the order that those names were drawn.
 fn order(drawn: [Text], names: [Text]) -> List<Size> {
+  claim succeeds == every name in names { is_drawn(drawn, name) }
+  claim if succeeds { lists_each_once(result, names.size) }
+  claim if succeeds {
+    every at, position in result {
+      every earlier in 0..at {
+        is_drawn_no_later(drawn, names[result[earlier]], names[position])
+      }
+    }
+  }
+
   turns = turns_by_key(drawn)
   turn_of = names.map(name => turns.get(unicode.name_key(name)) else fail NotDrawn { name })
   var positions: List<Size> = List.filled_by(names.size, position => position)
@@ -84,7 +140,19 @@ fn order(drawn: [Text], names: [Text]) -> List<Size> {
 }
 
 fn turns_by_key(drawn: [Text]) -> Map<Text, Size> {
+  claim every key, turn in result { turn < drawn.size and unicode.name_key(drawn[turn]) == key }
+  claim every turn, name in drawn {
+    result.get(unicode.name_key(name)) is some(first) and first <= turn
+  }
+
   var turns = Map<Text, Size>()
-  for turn, name in drawn { turns[unicode.name_key(name)] = turn }
+  for turn, name in drawn {
+    invariant every done in 0..turn {
+      turns.get(unicode.name_key(drawn[done])) is some(first) and first <= done
+    }
+
+    _ = turns.get_or_insert(unicode.name_key(name), turn)
+  }
+
   turns
 }
