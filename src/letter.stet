@@ -1,29 +1,51 @@
 // A student's private explanation.
-import ./course { Course, Place, Project, Student, StudentId, Supervisor }
+import ./course { Course, ProjectId, StudentId }
 import ./fairness { is_fair }
 import ./placement { Placement }
+import ./privacy { looks_the_same }
 import ./reasons { Decider, Reason, reasons }
 
 pub fn letter(course: Course, placement: Placement, id: StudentId) -> Text {
   proved require is_fair(course, placement.closed, placement.places) and id < course.students.size
 
-  missed = reasons(course, placement, id)
-  compose(course.supervisors, course.projects, course.students[id], placement.places[id], missed)
+  // It's addressed to this student, and gives the place that they really have.
+  spec name = course.students[id].name
+  claim if placement.places[id] is some(held) {
+    "Private: for {name}\nYou have a place on {course.projects[held].name} with ".bytes.is_prefix_of(
+      result.bytes
+    )
+  } else {
+    "Private: for {name}\nYou have no place".bytes.is_prefix_of(result.bytes)
+  }
+
+  student = course.students[id]
+  compose(
+    student.name,
+    student.choices.map(choice => terms(course, choice)),
+    reasons(course, placement, id),
+  )
 }
 
-// Other students may have chosen anything at all. If the groups and closings come out the same,
-// this student's letter is the same, so it tells them nothing more about those choices.
+// A letter depends only on what `looks_the_same` lists, so it tells nothing more of others'
+// choices.
 pub proof fn letter_hides_other_choices(
   course: Course,
-  other: Course,
   placement: Placement,
   id: StudentId,
+  other: Course,
+  other_placement: Placement,
+  other_id: StudentId,
 ) {
-  require is_fair(course, placement.closed, placement.places)
-  require is_fair(other, placement.closed, placement.places)
-  require course.supervisors == other.supervisors and course.projects == other.projects
-  require id < course.students.size and course.students[id] == other.students[id]
-  claim letter(course, placement, id) == letter(other, placement, id)
+  require is_fair(course, placement.closed, placement.places), id < course.students.size
+  require is_fair(other, other_placement.closed, other_placement.places),
+    other_id < other.students.size
+  require looks_the_same(course, placement, id, other, other_placement, other_id)
+  claim letter(course, placement, id) == letter(other, other_placement, other_id)
+
+  prove course.students[id].choices.map(choice => terms(course, choice))
+    == other.students[other_id].choices.map(choice => terms(other, choice))
+  prove reasons(course, placement, id).size == reasons(other, other_placement, other_id).size
+  prove reasons(course, placement, id) == reasons(other, other_placement, other_id)
 }
 
 const awkward_in_file_names = ascii_set(`%/\:*?"<>|`)
@@ -43,45 +65,50 @@ pub fn letter_file_name(student_name: Str) -> Text {
   "{name.into_text() else panic("only ASCII was replaced")}.txt"
 }
 
-fn compose(
-  supervisors: [Supervisor],
-  projects: [Project],
-  student: Student,
-  place: Place,
-  missed: [Reason],
-) -> Text {
-  var text = "Private: for {student.name}\n"
-  if place is some(held) {
-    project = projects[held]
-    supervisor = supervisors[project.supervisor]
+// What a letter may say of a project, which leaves out its supervisor's ranking.
+data Terms { project: Text, minimum: Size, places: Size, supervisor: Text, limit: Size }
+
+fn terms(course: Course, id: ProjectId) -> Terms {
+  project = course.projects[id]
+  supervisor = course.supervisors[project.supervisor]
+  Terms {
+    project: project.name,
+    minimum: project.minimum,
+    places: project.places,
+    supervisor: supervisor.name,
+    limit: supervisor.limit,
+  }
+}
+
+// The student's place is the first choice that they didn't miss.
+fn compose(student_name: Str, choices: [Terms], missed: [Reason]) -> Text {
+  var text = "Private: for {student_name}\n"
+  if choices.get(missed.size) is some(held) {
     text.add(
-      "You have a place on {project.name} with {supervisor.name}, your choice {missed.size + 1}.\n"
+      "You have a place on {held.project} with {held.supervisor}, your choice {missed.size + 1}.\n"
     )
-  } else if student.choices.is_empty() {
+  } else if choices.is_empty() {
     text.add("You have no place, because you chose no projects.\n")
   } else {
     text.add("You have no place on any project that you chose.\n")
   }
 
   for at, reason in missed {
-    project = projects[student.choices[at]]
-    text.add(
-      "  Choice {at + 1}, {project.name}: {wording(reason, project, supervisors[project.supervisor])}\n"
-    )
+    text.add("  Choice {at + 1}, {choices[at].project}: {wording(reason, choices[at])}\n")
   }
 
   text
 }
 
-fn wording(reason: Reason, project: Project, supervisor: Supervisor) -> Text {
+fn wording(reason: Reason, choice: Terms) -> Text {
   match reason {
-    :closed => "It was closed, as its group was below the minimum of {project.minimum}."
-    :project_full(_) if project.places == 0 => "It offers no places."
+    :closed => "It was closed, as its group was below the minimum of {choice.minimum}."
+    :project_full(_) if choice.places == 0 => "It offers no places."
     :project_full(decider) => "It is full. Everyone on it was {standing(decider)}."
-    :supervisor_full(_) if supervisor.limit == 0 => "{supervisor.name} is taking no students."
+    :supervisor_full(_) if choice.limit == 0 => "{choice.supervisor} is taking no students."
     :supervisor_full(decider) => {
-      limit = supervisor.limit.with_noun("student", "students")
-      "{supervisor.name} has reached their limit of {limit} across all their projects. "
+      limit = choice.limit.with_noun("student", "students")
+      "{choice.supervisor} has reached their limit of {limit} across all their projects. "
         + "Everyone they took was {standing(decider)}."
     }
   }

@@ -221,6 +221,22 @@ test "explanations are printed for one student or for all" with scenarios {
   })
 }
 
+test "an explanation hides who else applied, their ranks and the order of closings" with scenarios {
+  with_course(() => {
+    record_lottery(["Flo", "Ed", "Di", "Cy", "Bo", "Ann"])
+    write_file("c/projects.csv", projects.replace("Paxos,Lynch,0", "Paxos,Lynch,2"))
+    before = run_command("explain c Di")
+    expect before.stdout.contains("Clocks: It was closed")
+    expect run_command("place c").stdout.contains("order:\n  Paxos\n  Clocks\n")
+
+    // Flo applies too. Lynch ranks her above Di, and Liskov forgets to rank her.
+    write_file("c/choices.csv", "{choices}Flo,Paxos,Gossip\n")
+    write_file("c/rankings.csv", rankings.replace("Lynch,Di,3", "Lynch,Flo,3\nLynch,Di,5"))
+    expect run_command("place c").stdout.contains("order:\n  Clocks\n  Paxos\n")
+    expect run_command("explain c Di") == before
+  })
+}
+
 test "each student's letter is saved in a file of its own" with scenarios {
   with_drawn_course(() => {
     expect run_command("place c --letters out") == CommandResult { stdout: expected_groups }

@@ -1,0 +1,61 @@
+// What a student's letter may depend on. None of this runs, and it shares no code with the letter,
+// so a fact that's added to a letter isn't allowed here by accident.
+import ./course { Course, ProjectId, StudentId }
+import ./fairness { is_under, size_of, would_rather }
+import ./placement { Placement }
+
+// The project's name and size, and its supervisor's name and limit. No student has a say in these.
+spec fn terms_of(course: Course, id: ProjectId) -> (Text, Size, Size, Text, Size) {
+  project = course.projects[id]
+  supervisor = course.supervisors[project.supervisor]
+  (project.name, project.minimum, project.places, supervisor.name, supervisor.limit)
+}
+
+// The printed groups show whether a project is closed or full. They don't show `has_tie`, which is
+// whether the student has the same rank as anyone who got the places.
+spec type Obstacle = closed | full(has_tie: Bool) | has_room(has_tie: Bool)
+
+spec fn obstacle(
+  course: Course,
+  placement: Placement,
+  id: StudentId,
+  choice: ProjectId,
+) -> Obstacle {
+  project = course.projects[choice]
+  ranks = course.supervisors[project.supervisor].ranks
+  if placement.closed.has(choice) {
+    :closed
+  } else if size_of(placement.places, choice) == project.places {
+    :full(any other, place in placement.places { place == choice and ranks[other] == ranks[id] })
+  } else {
+    :has_room(any other, place in placement.places {
+      is_under(course.projects, place, project.supervisor) and ranks[other] == ranks[id]
+    })
+  }
+}
+
+// In both courses the student has the same name, choices and place, and the same obstacle to each
+// higher choice. All else may differ: who is enrolled, what they chose, how they were ranked, the
+// lottery, the other projects and groups, and the order of closings.
+pub spec fn looks_the_same(
+  course: Course,
+  placement: Placement,
+  id: StudentId,
+  other: Course,
+  other_placement: Placement,
+  other_id: StudentId,
+) -> Bool {
+  student = course.students[id]
+  twin = other.students[other_id]
+  student.name == twin.name
+    and student.choices.size == twin.choices.size
+    and every at, choice in student.choices {
+      terms_of(course, choice) == terms_of(other, twin.choices[at])
+        and (placement.places[id] == choice)
+          == (other_placement.places[other_id] == twin.choices[at])
+        and if would_rather(student, at, placement.places[id]) {
+          obstacle(course, placement, id, choice)
+            == obstacle(other, other_placement, other_id, twin.choices[at])
+        }
+    }
+}
