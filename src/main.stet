@@ -10,6 +10,7 @@ import ./fairness { is_fair }
 import ./groups { groups_report }
 import ./letter { letter, letter_file_name }
 import ./lottery { Lottery, NotDrawn, read_lottery }
+import ./ordering { is_same_name }
 import ./placement { Placement, place }
 import ./reading { CourseFiles, read_course }
 import ./sheet { Mistake, Sheet }
@@ -31,6 +32,28 @@ PlaceOptions is cli.Cli { letters as "--letters FOLDER" }
 data NoLottery {}
 data UnknownStudent { name: Text }
 
+// The proofs of the parts join up: every command places the course that was read, in the order of
+// the lottery that was read, and reports on that placement.
+claim before Lottery.arrange(lottery, course) {
+  (last read_lottery returned recorded and recorded == lottery)
+    and (last read_course returned listed and listed == course)
+}
+
+claim before place(course) {
+  last Lottery.arrange returned arranged and arranged == course
+}
+
+claim before groups_report(course, placement) {
+  last place(placed) returned outcome and placed == course and outcome == placement
+}
+
+claim before letter(course, placement, _) {
+  last place(placed) returned outcome and placed == course and outcome == placement
+}
+
+// Only a draw and the saving of letters can change a file.
+claim never uses files except [files.read, draw, save_letters]
+
 fn path_of(folder: Path, sheet: Sheet) -> Path { "{folder}/{sheet.file_name()}" }
 
 fn load_course(folder: Path) -> Course {
@@ -43,6 +66,13 @@ fn load_course(folder: Path) -> Course {
 }
 
 fn load_in_lottery_order(folder: Path) -> Course {
+  claim never uses Random
+  claim before read_lottery(text) {
+    last io.read_text(path, _) returned saved
+      and path == path_of(folder, :lottery)
+      and saved == text
+  }
+
   course = load_course(folder)
   recorded = io.read_text(path_of(folder, :lottery)) catch io.Error { reason: :missing, .. } {
     fail NoLottery {}
@@ -85,6 +115,16 @@ fn warn_of_unranked(course: Course) {
 fn save_letters(folder: Path, course: Course, placement: Placement) {
   proved require is_fair(course, placement.closed, placement.places)
 
+  // A letter only goes into the file that's named after its own student.
+  claim before add_letter(_, file_name, contents) {
+    last letter(_, _, reader) returned text
+      and contents == text
+      and reader < course.students.size
+      and file_name == letter_file_name(course.students[reader].name)
+  }
+
+  claim never uses file_trees.TreeWriter.add_file except [add_letter]
+
   options = system.TreeOptions {
     max_total_bytes: Size.largest(),
     max_entries: Size.largest(),
@@ -93,10 +133,13 @@ fn save_letters(folder: Path, course: Course, placement: Placement) {
 
   file_trees.save_tree_with(folder, options, (edit tree) => {
     for id, student in course.students {
-      text = letter(course, placement, id)
-      tree.add_file(letter_file_name(student.name), fill: add => add(text))
+      add_letter(edit tree, letter_file_name(student.name), letter(course, placement, id))
     }
   })
+}
+
+fn add_letter(edit tree: file_trees.TreeWriter, file_name: Str, text: Str) {
+  tree.add_file(file_name, fill: add => add(text))
 }
 
 fn print_groups(folder: Path, letters: Path?) {
@@ -108,6 +151,18 @@ fn print_groups(folder: Path, letters: Path?) {
 }
 
 fn print_letters(folder: Path, student: Text?) {
+  // Asking for one student prints that student's letter, and nothing else.
+  claim never uses Log
+  claim never uses Stdout except [io.write_stdout]
+  claim before io.write_stdout(printed) {
+    if student is some(name) {
+      last letter(placed, _, reader) returned text
+        and printed == text.bytes
+        and reader < placed.students.size
+        and is_same_name(placed.students[reader].name, name)
+    }
+  }
+
   course = load_in_lottery_order(folder)
   placement = place(course)
   if student is some(name) {
