@@ -60,6 +60,10 @@ pub fn Lottery.appended_to(self, recorded: Str) -> Text {
 
 // Returns the students and projects that this lottery lacks, in a random order.
 pub fn Lottery.draw_missing(self, course: Course, seed: Int) -> Lottery {
+  // Nobody is left out, and nobody gets a second turn.
+  claim are_newcomers(result.students, @students, course.students.map(student => student.name))
+  claim are_newcomers(result.projects, @projects, course.projects.map(project => project.name))
+
   var rng = random.new(seed)
   Lottery {
     students: newcomers(@students, course.students.map(student => student.name), edit rng),
@@ -67,7 +71,13 @@ pub fn Lottery.draw_missing(self, course: Course, seed: Int) -> Lottery {
   }
 }
 
+spec fn are_newcomers(added: [Text], drawn: [Text], names: [Text]) -> Bool {
+  is_permutation(added, names.filter(name => not is_drawn(drawn, name)))
+}
+
 fn newcomers(drawn: [Text], take names: List<Text>, edit rng: random.Rng) -> List<Text> {
+  claim are_newcomers(result, drawn, old names)
+
   turns = turns_by_key(drawn)
   names.retain(name => not turns.has(unicode.name_key(name)))
   rng.shuffle(edit names)

@@ -12,6 +12,19 @@ test "a lottery reads back as it was written" {
   expect read_lottery(lottery.appended_to("kind,name\n")) == lottery
 }
 
+test "any name that's accepted reads back from the lottery" (typed: Text) {
+  row = Row {
+    sheet: :choices,
+    line: 2,
+    cells: ["{unicode.trim(each("", "\"", ",", "\u{feff}") + typed)}"],
+  }
+
+  var names = Names("student")
+  name = names.add(row, 0) catch Mistake(_) { return }
+  lottery = Lottery { students: [name], projects: [name] }
+  expect read_lottery(lottery.appended_to("kind,name" + each("", "\n", "\r\n"))) == lottery
+}
+
 test "a repeated name or an unknown kind is refused" {
   expect read_lottery(
     "kind,name\nstudent,Ann\n" + each("student,ann", "teacher,Bo")
@@ -29,7 +42,12 @@ test "a late student goes after those who were already drawn" {
 
 test "every order is about as likely" {
   var counts = Map<List<Text>, Int>()
-  for seed in 0..1200 { counts.increment(drawn(three_by_three(), seed).students) }
+  for_projects = each(false, true)
+  for seed in 0..1200 {
+    lottery = drawn(three_by_three(), seed)
+    counts.increment(if for_projects { lottery.projects } else { lottery.students })
+  }
+
   expect counts.size == 6 and counts.values().all(count => 150 <= count <= 250)
 }
 

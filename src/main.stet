@@ -82,11 +82,16 @@ fn load_in_lottery_order(folder: Path) -> Course {
 }
 
 fn draw(folder: Path) {
+  claim never uses files except [files.read, io.update]
+
   course = load_course(folder)
   path = path_of(folder, :lottery)
   seed = Random.below(Int.max_value())
   var added = Lottery {}
   io.update(path, saved => {
+    // Drawing again never changes a turn that was recorded.
+    claim if succeeds and saved is some(before) { before.is_prefix_of(result) }
+
     recorded: Text = if saved is some(bytes) {
       bytes.utf8() else fail io.error(path, :not_utf8)
     } else {

@@ -1,6 +1,7 @@
 // These tests run the real main on a simulated machine.
 import server/scenarios {
-  CommandResult, check_all_or_nothing, check_concurrent, read_file, run_command, write_file,
+  CommandResult, check_all_or_nothing, check_concurrent, read_file, read_file_bytes, run_command,
+  write_file,
 }
 
 const choices = """
@@ -90,6 +91,15 @@ test "a damaged lottery isn't drawn afresh" with scenarios {
     expect run_command("draw c")
       == refusal(1, "lottery.csv:1: the header has to begin with kind,name")
     expect saved_lottery() == ""
+  })
+}
+
+test "a lottery that isn't UTF-8 is left as it was" with scenarios {
+  with_course(() => {
+    latin1 = concat(["kind,name\nstudent,Zo", [0xeb], "\n"])
+    write_file("c/lottery.csv", latin1)
+    expect run_command("draw c") == refusal(2, `"c/lottery.csv": it isn't UTF-8 text`)
+    expect read_file_bytes("c/lottery.csv") == latin1
   })
 }
 
