@@ -1,34 +1,133 @@
 // Builds a Course from the text of its files.
 import ./course { Course, Project, ProjectId, Rank, Student, Supervisor }
+import ./meaning {
+  are_choices_of, are_distinct, are_projects_of, are_ranks_of, are_students_of, are_supervisors_of,
+}
 import ./sheet { Names, Row, Sheet }
 
 pub data CourseFiles { supervisors: Text, projects: Text, choices: Text, rankings: Text }
 
 // Students and projects come in the order of their rows, since the lottery hasn't been applied yet.
 pub fn read_course(files: CourseFiles) -> Course {
-  var supervisor_names = Names("supervisor"), supervisors = List<Supervisor>()
-  for row in Sheet.supervisors.rows(files.supervisors) {
-    name = supervisor_names.add(row, 0)
+  claim if succeeds {
+    Sheet.supervisors.rows(files.supervisors) returns rows
+      and are_supervisors_of(result.supervisors, rows)
+  }
+
+  claim if succeeds {
+    Sheet.projects.rows(files.projects) returns rows
+      and are_projects_of(
+        result.projects,
+        result.supervisors.map(supervisor => supervisor.name),
+        rows,
+      )
+  }
+
+  claim if succeeds {
+    Sheet.choices.rows(files.choices) returns rows
+      and are_students_of(result.students, result.projects.map(project => project.name), rows)
+  }
+
+  claim if succeeds {
+    Sheet.rankings.rows(files.rankings) returns rows
+      and are_ranks_of(result.supervisors, result.students.map(student => student.name), rows)
+  }
+
+  claim if succeeds {
+    are_distinct(result.supervisors.map(supervisor => supervisor.name))
+      and are_distinct(result.projects.map(project => project.name))
+      and are_distinct(result.students.map(student => student.name))
+  }
+
+  var supervisor_names = Names("supervisor")
+  var project_names = Names("project")
+  var student_names = Names("student")
+  var supervisors =
+    read_supervisors(Sheet.supervisors.rows(files.supervisors), edit supervisor_names)
+  projects =
+    read_projects(Sheet.projects.rows(files.projects), edit project_names, supervisor_names)
+  students = read_students(Sheet.choices.rows(files.choices), edit student_names, project_names)
+  read_ranks(Sheet.rankings.rows(files.rankings), edit supervisors, supervisor_names, student_names)
+  Course { supervisors, projects, students }
+}
+
+fn read_supervisors(rows: [Row], edit names: Names) -> List<Supervisor> {
+  proved require names.added.is_empty()
+  claim if succeeds {
+    are_supervisors_of(result, rows) and names.added == result.map(supervisor => supervisor.name)
+  }
+
+  var supervisors = List<Supervisor>()
+  for at, row in rows {
+    invariant are_supervisors_of(supervisors, rows[..at])
+      and names.added == supervisors.map(supervisor => supervisor.name)
+
+    name = names.add(row, 0)
     supervisors.push(Supervisor { name, limit: row.number(1, "limit"), ranks: [] })
   }
 
-  var project_names = Names("project"), projects = List<Project>()
-  for row in Sheet.projects.rows(files.projects) {
-    projects.push(read_project(row, project_names.add(row, 0), supervisor_names))
+  supervisors
+}
+
+fn read_projects(rows: [Row], edit names: Names, supervisor_names: Names) -> List<Project> {
+  proved require names.added.is_empty()
+  claim if succeeds {
+    are_projects_of(result, supervisor_names.added, rows)
+      and names.added == result.map(project => project.name)
   }
 
-  var student_names = Names("student"), students = List<Student>()
-  for row in Sheet.choices.rows(files.choices) {
-    name = student_names.add(row, 0)
+  var projects = List<Project>()
+  for at, row in rows {
+    invariant are_projects_of(projects, supervisor_names.added, rows[..at])
+      and names.added == projects.map(project => project.name)
+
+    projects.push(read_project(row, names.add(row, 0), supervisor_names))
+  }
+
+  projects
+}
+
+fn read_students(rows: [Row], edit names: Names, project_names: Names) -> List<Student> {
+  proved require names.added.is_empty()
+  claim if succeeds {
+    are_students_of(result, project_names.added, rows)
+      and names.added == result.map(student => student.name)
+  }
+
+  var students = List<Student>()
+  for at, row in rows {
+    invariant are_students_of(students, project_names.added, rows[..at])
+      and names.added == students.map(student => student.name)
+
+    name = names.add(row, 0)
     students.push(Student { name, choices: read_choices(row, project_names) })
   }
 
-  for edit supervisor in supervisors { supervisor.ranks.grow_to(students.size, none) }
-  for row in Sheet.rankings.rows(files.rankings) {
-    record_rank(row, edit supervisors[supervisor_names.id(row, 0)], student_names)
+  students
+}
+
+fn read_ranks(
+  rows: [Row],
+  edit supervisors: List<Supervisor>,
+  supervisor_names: Names,
+  student_names: Names,
+) {
+  proved require supervisor_names.added == supervisors.map(supervisor => supervisor.name)
+  claim supervisors.size == (old supervisors).size and every id, supervisor in supervisors {
+    supervisor.name == old supervisors[id].name and supervisor.limit == old supervisors[id].limit
   }
 
-  Course { supervisors, projects, students }
+  claim if succeeds { are_ranks_of(supervisors, student_names.added, rows) }
+
+  for edit supervisor in supervisors {
+    supervisor.ranks = List.filled(student_names.added.size, none)
+  }
+
+  for at, row in rows {
+    invariant are_ranks_of(supervisors, student_names.added, rows[..at])
+
+    record_rank(row, edit supervisors[supervisor_names.id(row, 0)], student_names)
+  }
 }
 
 fn read_project(row: Row, name: Str, supervisor_names: Names) -> Project {
@@ -43,8 +142,13 @@ fn read_project(row: Row, name: Str, supervisor_names: Names) -> Project {
 }
 
 fn read_choices(row: Row, project_names: Names) -> List<ProjectId> {
+  require not row.cells.is_empty()
+  claim if succeeds { are_choices_of(result, project_names.added, row.cells[1..]) }
+
   var choices = List<ProjectId>()
   for column in 1..row.cells.size {
+    invariant are_choices_of(choices, project_names.added, row.cells[1..column])
+
     if row.cells[column].is_empty() { continue }
     project = project_names.id(row, column)
     if choices.has(project) { fail row.mistake("\"{row.cells[column]}\" is chosen twice") }

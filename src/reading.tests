@@ -1,4 +1,5 @@
 import ./placement { place }
+import ./samples { random_course }
 import ./sheet { Mistake }
 
 fn valid_files() -> CourseFiles {
@@ -40,6 +41,43 @@ test "the four files make a course" {
     ],
     students: [Student { name: "Ann", choices: [1, 0] }, Student { name: "Bo", choices: [] }],
   }
+}
+
+fn files_of(course: Course) -> CourseFiles {
+  var files = CourseFiles {
+    supervisors: "supervisor,limit\n",
+    projects: "project,supervisor,minimum,places\n",
+    choices: "student{",choice".repeat(course.projects.size)}\n",
+    rankings: "supervisor,student,rank\n",
+  }
+
+  for supervisor in course.supervisors {
+    files.supervisors.add("{supervisor.name},{supervisor.limit}\n")
+  }
+
+  for project in course.projects {
+    supervisor = course.supervisors[project.supervisor]
+    files.projects.add("{project.name},{supervisor.name},{project.minimum},{project.places}\n")
+  }
+
+  for id, student in course.students {
+    files.choices.add(student.name)
+    for choice in student.choices { files.choices.add(",{course.projects[choice].name}") }
+    files.choices.add("\n")
+    for supervisor in course.supervisors {
+      if supervisor.ranks[id] is some(rank) {
+        files.rankings.add("{supervisor.name},{student.name},{rank}\n")
+      }
+    }
+  }
+
+  files
+}
+
+// The claims on read_course would still hold if it refused every course.
+test "a valid course is accepted, and reads back as it was written" (seed: u32) {
+  course = random_course(seed, 12, 6)
+  expect read_course(files_of(course)) == course
 }
 
 test "each kind of mistake is refused" {

@@ -1,6 +1,7 @@
 // The CSV files of a course, read as rows that know where they came from.
 import csv
 import unicode
+import ./ordering { is_same_name }
 
 // A file's header has to begin with these columns.
 pub table Sheet | header: Str {
@@ -63,6 +64,8 @@ pub fn Row.mistake(self, message: Str) -> Mistake {
 }
 
 pub fn Row.number(self, column: Size, what: Str) -> Size {
+  claim if succeeds { @cells[column].to_int() == result }
+
   cell = @cells[column]
   if cell.is_empty() or not cell.bytes.all(byte => byte.is_digit()) {
     fail @mistake("the {what} has to be a whole number, and not \"{cell}\"")
@@ -73,12 +76,23 @@ pub fn Row.number(self, column: Size, what: Str) -> Size {
 }
 
 // Numbers names in the order that they're added, and finds them whatever their case.
-pub type Names { noun: Text, ids: Map<Text, Size> = Map() }
+pub type Names { noun: Text, ids: Map<Text, Size> = Map(), pub readonly added: List<Text> = [] }
+  claim @ids.size == @added.size
+  claim every key, id in @ids { id < @added.size and unicode.name_key(@added[id]) == key }
+  claim every id, name in @added { @ids.get(unicode.name_key(name)) == id }
 
-pub fn Names.new(noun: Str) -> Names { Names { noun } }
+pub fn Names.new(noun: Str) -> Names {
+  claim result.added.size == 0
+
+  Names { noun }
+}
 
 // Adds the name in this column of the row, and returns it as it's written.
 pub fn Names.add(edit self, row: Row, column: Size) -> Text {
+  claim if succeeds {
+    result == row.cells[column] and @added == old @added + [result]
+  }
+
   name = row.cells[column]
   if name.is_empty() { fail row.mistake("the {@noun} has no name") }
   if name.char_list().any(char => char.is_unsafe_to_print()) {
@@ -87,6 +101,7 @@ pub fn Names.add(edit self, row: Row, column: Size) -> Text {
 
   if @find(name) is not none { fail row.mistake("the {@noun} \"{name}\" is listed twice") }
   @ids[unicode.name_key(name)] = @ids.size
+  @added.push(name)
   name
 }
 
@@ -94,6 +109,10 @@ pub fn Names.find(self, name: Str) -> Size? { @ids.get(unicode.name_key(name)) }
 
 // Returns the id of the name in this column of the row.
 pub fn Names.id(self, row: Row, column: Size) -> Size {
+  claim if succeeds {
+    result < @added.size and is_same_name(@added[result], row.cells[column])
+  }
+
   name = row.cells[column]
   @find(name) else fail row.mistake("there's no {@noun} called \"{name}\"")
 }
