@@ -29,6 +29,19 @@ pub fn groups_report(course: Course, placement: Placement) -> Text {
 }
 
 fn students_on(course: Course, placement: Placement, wanted: Place) -> List<Text> {
+  // Everyone who has this place is listed once, and nobody else is.
+  claim is_permutation(
+    result,
+    range_list(0, course.students.size)
+      .filter(id => placement.places.get(id) is some(place) and place == wanted)
+      .map(id => course.students[id].name),
+  )
+
+  // The order is that of their names alone.
+  claim every at in 1..result.size {
+    unicode.name_key(result[at - 1]) <= unicode.name_key(result[at])
+  }
+
   var names = List<Text>()
   for id, student in course.students {
     if placement.places[id] == wanted { names.push(student.name) }

@@ -1,8 +1,9 @@
 // Deferred acceptance with students applying, and with limits on both projects and supervisors.
 import ./course { Course, Place, Project, ProjectId, StudentId, Supervisor, SupervisorId }
 import ./fairness {
-  comes_before, is_fair, is_shut_out, is_under, load_of, size_of, is_within_limits,
+  comes_before, is_fair, is_shut_out, is_under, load_of, size_of, is_within_limits, would_rather,
 }
+import ./optimality { has_no_better, lost_for_good }
 
 pub fn group_size(places: [Place], project: ProjectId) -> Size {
   claim result == size_of(places, project)
@@ -106,6 +107,17 @@ pub fn deferred_acceptance(course: Course, closed: [ProjectId]) -> List<Place> {
   claim is_fair(course, closed, result)
   claim terminates
 
+  // No other fair placement gives any student a choice that they missed in this one.
+  claim every rival: List<Place> {
+    if is_fair(course, closed, rival) {
+      every id, student in course.students {
+        every at, choice in student.choices {
+          if would_rather(student, at, result[id]) { rival[id] != choice }
+        }
+      }
+    }
+  }
+
   var places: List<Place> = List.filled(course.students.size, none)
 
   // How many of their choices each student has lost, which is also the position of their next one.
@@ -114,6 +126,9 @@ pub fn deferred_acceptance(course: Course, closed: [ProjectId]) -> List<Place> {
     invariant is_within_limits(course, places) and has_kept_track(course, closed, places, missed)
     invariant every student in 0..newcomer { is_settled(course, places, missed, student) }
     invariant every student in newcomer..places.size { places[student] is none }
+    invariant every rival: List<Place> {
+      if is_fair(course, closed, rival) { avoids_missed(course, missed, rival) }
+    }
 
     var applicant = newcomer
     while course.students[applicant].choices.get(missed[applicant]) is some(project) {
@@ -124,11 +139,26 @@ pub fn deferred_acceptance(course: Course, closed: [ProjectId]) -> List<Place> {
       }
 
       invariant every student in newcomer + 1..places.size { places[student] is none }
+      invariant every rival: List<Place> {
+        if is_fair(course, closed, rival) { avoids_missed(course, missed, rival) }
+      }
 
       decreases choices_left(course, missed)
 
       if not closed.has(project) {
         applicant = apply(course, edit places, applicant, project) else break
+      }
+
+      prove every rival: List<Place> {
+        if is_fair(course, closed, rival) {
+          rival[applicant] != course.students[applicant].choices[missed[applicant]]
+        }
+      } by {
+        lost = course.students[applicant].choices[missed[applicant]]
+        if not closed.has(lost) {
+          prove has_no_better(course, places, rival)
+          lost_for_good(course, closed, places, rival, applicant, lost)
+        }
       }
 
       missed[applicant] += 1
@@ -158,6 +188,13 @@ spec fn has_kept_track(
           closed.has(student.choices[at]) or is_shut_out(course, places, id, student.choices[at])
         }
     }
+}
+
+// The placement gives nobody any of their first `missed` choices.
+spec fn avoids_missed(course: Course, missed: [Size], rival: [Place]) -> Bool {
+  every id, student in course.students {
+    every at in 0..missed[id] { rival[id] != student.choices[at] }
+  }
 }
 
 // The student holds an offer, or has no choices left.

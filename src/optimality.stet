@@ -1,0 +1,141 @@
+// Why deferred acceptance gives each student the best place that any fair placement could.
+import ./course { Course, Place, ProjectId, StudentId, Project }
+import ./fairness {
+  comes_before, is_fair, is_project_taken, is_shut_out, is_supervisor_taken, is_under,
+  is_within_limits, load_of, size_of, would_rather,
+}
+
+// Nobody who has a place in `places` has one that they like better in `rival`.
+pub spec fn has_no_better(course: Course, places: [Place], rival: [Place]) -> Bool {
+  every id, student in course.students {
+    if places[id] is some(held) and rival[id] != held {
+      any at in 0..student.choices.size {
+        student.choices[at] == held and would_rather(student, at, rival[id])
+      }
+    }
+  }
+}
+
+pub proof fn lost_for_good(
+  course: Course,
+  closed: [ProjectId],
+  places: [Place],
+  rival: [Place],
+  loser: StudentId,
+  project: ProjectId,
+) {
+  require is_within_limits(course, places), is_fair(course, closed, rival)
+  require every place in places {
+    if place is some(held) { not closed.has(held) }
+  }
+
+  require has_no_better(course, places, rival)
+  require loser < places.size,
+    project < course.projects.size,
+    is_shut_out(course, places, loser, project)
+  claim rival[loser] != project
+
+  if rival[loser] == project {
+    owner = course.projects[project].supervisor
+    if is_project_taken(course, places, loser, project) {
+      prove every id in 0..places.size {
+        if places[id] == project { rival[id] == project }
+      }
+
+      smaller_group(places, rival, project, loser)
+    } else {
+      prove every id in 0..places.size {
+        if places[id] == project { rival[id] == project }
+      }
+
+      smaller_group(places, rival, project, loser)
+      prove every id, sibling in course.projects {
+        if sibling.supervisor == owner { size_of(places, id) <= size_of(rival, id) }
+      } by {
+        if not (size_of(rival, id) == sibling.places) {
+          prove every other in 0..places.size {
+            if places[other] == id { rival[other] == id }
+          }
+
+          no_larger_group(places, rival, id)
+        }
+      }
+
+      smaller_load(course.projects, places, rival, owner, project)
+    }
+  }
+}
+
+proof fn no_larger_group(places: [Place], rival: [Place], project: ProjectId) {
+  require places.size == rival.size
+  require every id in 0..places.size {
+    if places[id] == project { rival[id] == project }
+  }
+
+  claim size_of(places, project) <= size_of(rival, project)
+}
+
+proof fn smaller_group(places: [Place], rival: [Place], project: ProjectId, extra: StudentId) {
+  require places.size == rival.size,
+    extra < places.size,
+    places[extra] != project,
+    rival[extra] == project
+  require every id in 0..places.size {
+    if places[id] == project { rival[id] == project }
+  }
+
+  claim size_of(places, project) < size_of(rival, project)
+
+  no_larger_group(places.with_item_at(extra, project), rival, project)
+}
+
+proof fn smaller_load(
+  projects: [Project],
+  places: [Place],
+  rival: [Place],
+  owner: Size,
+  project: ProjectId,
+) {
+  require every id, sibling in projects {
+    if sibling.supervisor == owner { size_of(places, id) <= size_of(rival, id) }
+  }
+
+  require project < projects.size,
+    projects[project].supervisor == owner,
+    size_of(places, project) < size_of(rival, project)
+  claim load_of(projects, places, owner) < load_of(projects, rival, owner)
+
+  if projects.size > 0 {
+    rest = projects[..projects.size - 1]
+    load_by_last(projects, places, owner)
+    load_by_last(projects, rival, owner)
+    if project < rest.size {
+      smaller_load(rest, places, rival, owner, project)
+    } else {
+      no_larger_load(rest, places, rival, owner)
+    }
+  }
+}
+
+proof fn no_larger_load(projects: [Project], places: [Place], rival: [Place], owner: Size) {
+  require every id, sibling in projects {
+    if sibling.supervisor == owner { size_of(places, id) <= size_of(rival, id) }
+  }
+
+  claim load_of(projects, places, owner) <= load_of(projects, rival, owner)
+
+  if projects.size > 0 {
+    load_by_last(projects, places, owner)
+    load_by_last(projects, rival, owner)
+    no_larger_load(projects[..projects.size - 1], places, rival, owner)
+  }
+}
+
+proof fn load_by_last(projects: [Project], places: [Place], owner: Size) {
+  require projects.size > 0
+
+  spec last = projects.size - 1
+  claim load_of(projects, places, owner)
+    == load_of(projects[..last], places, owner)
+      + if projects[last].supervisor == owner { size_of(places, last) } else { 0 }
+}
