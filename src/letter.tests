@@ -49,4 +49,10 @@ test "a letter's file is named after its student, and stays in the folder" {
   expect letter_file_name("Zoë O'Neil Jr.") == "Zoë O'Neil Jr..txt"
   expect letter_file_name("../a") == "%2e.%2fa.txt"
   expect letter_file_name("a%2fb") == "a%252fb.txt"
+  expect letter_file_name(`\:*?"<>|`) == "%5c%3a%2a%3f%22%3c%3e%7c.txt"
+}
+
+test "a file's name gives back its student's, so no two students share one" (name: Text) {
+  stem = letter_file_name(name).strip_suffix(".txt") else panic("it has no extension")
+  expect stem.percent_decode() == name
 }

@@ -186,6 +186,26 @@ test "an unranked applicant comes last, with a warning" with scenarios {
   })
 }
 
+test "each supervisor who left applicants unranked is named" with scenarios {
+  with_drawn_course(() => {
+    write_file("c/rankings.csv", "supervisor,student,rank\n")
+    expect run_command("place c").stderr == """
+      placement: Lynch hasn't ranked 5 applicants, who come last
+      placement: Liskov hasn't ranked 4 applicants, who come last
+
+      """
+  })
+}
+
+test "groups and their members are in order of names, whatever their case" with scenarios {
+  with_drawn_course(() => {
+    write_file("c/projects.csv", projects.replace("Gossip", "gossip"))
+    write_file("c/choices.csv", choices.replace("Bo", "bo"))
+    expect run_command("place c").stdout
+      == expected_groups.replace("Gossip", "gossip").replace("Bo", "bo")
+  })
+}
+
 const letters: List<(Text, Text)> = [
   ("Ann", "You have a place on Raft with Lynch, your choice 1.\n"),
   (
@@ -228,6 +248,15 @@ test "explanations are printed for one student or for all" with scenarios {
       == letters.map(((name, body)) => "Private: for {name}\n{body}").join("\n")
     expect run_command("explain c Flo") == refusal(1, `there's no student called "Flo"`)
     expect run_command("explain c ''") == refusal(1, `there's no student called ""`)
+  })
+}
+
+test "a student is found however their accent was typed" with scenarios {
+  with_course(() => {
+    write_file("c/choices.csv", "{choices}Émile\n")
+    record_lottery(["Ed", "Di", "Cy", "Bo", "Ann", "ÉMILE"])
+    expect run_command("explain c {each("émile", "E\u{301}mile")}").stdout
+      == "Private: for Émile\nYou have no place, because you chose no projects.\n"
   })
 }
 

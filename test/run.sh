@@ -22,3 +22,12 @@ test "$(ls letters | wc -l)" -eq 50
 test "$(ls -l letters | grep -c '^-rw-------')" -eq 50
 ls -ld letters | grep -q '^drwx------'
 "$PROGRAM" explain course ../up | cmp - 'letters/%2e.%2fup.txt'
+
+# A name that's too long for a file stops the run, with no letters saved and no groups printed.
+printf '%0300d\n' 0 >> course/choices.csv
+"$PROGRAM" draw course
+status=0
+"$PROGRAM" place course --letters long > groups || status=$?
+test "$status" -eq 2
+test ! -e long
+test ! -s groups
