@@ -157,11 +157,13 @@ fn turns_by_key(drawn: [Text]) -> Map<Text, Size> {
 
   var turns = Map<Text, Size>()
   for turn, name in drawn {
+    invariant every _, first in turns { first < turn }
     invariant every done in 0..turn {
       turns.get(unicode.name_key(drawn[done])) is some(first) and first <= done
     }
 
-    _ = turns.get_or_insert(unicode.name_key(name), turn)
+    key = unicode.name_key(name)
+    if not turns.has(key) { turns[key] = turn }
   }
 
   turns

@@ -1,5 +1,8 @@
 // Closes undersubscribed projects one at a time, and places everyone afresh after each.
-import ./closing { closes_before, is_hopeless, is_next_to_close, is_undersubscribed, shortfall }
+import ./closing {
+  closes_before, hopeless_project_never_runs, is_hopeless, is_next_to_close, is_undersubscribed,
+  shortfall,
+}
 import ./course { Course, Place, ProjectId }
 import ./fairness { is_fair, is_ranked_higher, size_of, would_rather }
 import ./matching { deferred_acceptance, group_size }
@@ -96,6 +99,8 @@ pub fn place(course: Course) -> Placement {
         result.closed[..turn].has(other)
       }
     }
+  } by {
+    hopeless_projects_close_first(course, result.closed)
   }
 
   var placement = Placement { places: deferred_acceptance(course, []), closed: [] }
@@ -116,6 +121,22 @@ pub fn place(course: Course) -> Placement {
 spec fn were_closed_in_turn(course: Course, closed: [ProjectId]) -> Bool {
   every turn, id in closed {
     is_next_to_close(course, closed[..turn], deferred_acceptance(course, closed[..turn]), id)
+  }
+}
+
+proof fn hopeless_projects_close_first(course: Course, closed: [ProjectId]) {
+  require were_closed_in_turn(course, closed)
+  claim every turn, id in closed {
+    every other in 0..course.projects.size {
+      if is_hopeless(course, other) and not is_hopeless(course, id) { closed[..turn].has(other) }
+    }
+  } by {
+    hopeless_project_never_runs(
+      course,
+      closed[..turn],
+      deferred_acceptance(course, closed[..turn]),
+      other,
+    )
   }
 }
 
