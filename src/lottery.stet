@@ -107,11 +107,7 @@ fn renumber(course: Course, student_order: [Size], project_order: [Size]) -> Cou
   claim is_renumbering(course, result, student_order, project_order)
 
   var new_project_ids: List<Size> = List.filled(project_order.size, 0)
-  for new_id, old_id in project_order {
-    invariant every done in 0..new_id { new_project_ids[project_order[done]] == done }
-
-    new_project_ids[old_id] = new_id
-  }
+  for new_id, old_id in project_order { new_project_ids[old_id] = new_id }
 
   prove every old_id, new_id in new_project_ids {
     new_id < project_order.size and project_order[new_id] == old_id
@@ -158,9 +154,6 @@ fn turns_by_key(drawn: [Text]) -> Map<Text, Size> {
   var turns = Map<Text, Size>()
   for turn, name in drawn {
     invariant every _, first in turns { first < turn }
-    invariant every done in 0..turn {
-      turns.get(unicode.name_key(drawn[done])) is some(first) and first <= done
-    }
 
     key = unicode.name_key(name)
     if not turns.has(key) { turns[key] = turn }

@@ -1,8 +1,7 @@
 // Why deferred acceptance gives each student the best place that any fair placement could.
-import ./course { Course, Place, ProjectId, StudentId, Project }
+import ./course { Course, Place, Project, ProjectId, StudentId }
 import ./fairness {
-  comes_before, is_fair, is_project_taken, is_shut_out, is_supervisor_taken, is_under,
-  is_within_limits, load_of, size_of, would_rather,
+  is_fair, is_project_taken, is_shut_out, is_within_limits, load_of, size_of, would_rather,
 }
 
 // Nobody who has a place in `places` has one that they like better in `rival`.
@@ -16,6 +15,7 @@ pub spec fn has_no_better(course: Course, places: [Place], rival: [Place]) -> Bo
   }
 }
 
+// A student who's shut out of a project along the way can't have it in any fair placement.
 pub proof fn lost_for_good(
   course: Course,
   closed: [ProjectId],
@@ -36,57 +36,30 @@ pub proof fn lost_for_good(
   claim rival[loser] != project
 
   if rival[loser] == project {
-    owner = course.projects[project].supervisor
-    if is_project_taken(course, places, loser, project) {
-      prove every id in 0..places.size {
-        if places[id] == project { rival[id] == project }
-      }
+    // Everyone who holds the project comes before the loser, so a fair rival keeps them on it too.
+    // That overfills the project, unless it was the supervisor's limit that shut the loser out.
+    prove every id in 0..places.size {
+      if places[id] == project { rival[id] == project }
+    }
 
-      smaller_group(places, rival, project, loser)
-    } else {
-      prove every id in 0..places.size {
-        if places[id] == project { rival[id] == project }
-      }
+    if not is_project_taken(course, places, loser, project) {
+      owner = course.projects[project].supervisor
 
-      smaller_group(places, rival, project, loser)
+      // Each of the supervisor's projects is full in the rival or keeps its students, so with the
+      // loser the supervisor is over their limit.
       prove every id, sibling in course.projects {
         if sibling.supervisor == owner { size_of(places, id) <= size_of(rival, id) }
       } by {
-        if not (size_of(rival, id) == sibling.places) {
+        if size_of(rival, id) != sibling.places {
           prove every other in 0..places.size {
             if places[other] == id { rival[other] == id }
           }
-
-          no_larger_group(places, rival, id)
         }
       }
 
       smaller_load(course.projects, places, rival, owner, project)
     }
   }
-}
-
-proof fn no_larger_group(places: [Place], rival: [Place], project: ProjectId) {
-  require places.size == rival.size
-  require every id in 0..places.size {
-    if places[id] == project { rival[id] == project }
-  }
-
-  claim size_of(places, project) <= size_of(rival, project)
-}
-
-proof fn smaller_group(places: [Place], rival: [Place], project: ProjectId, extra: StudentId) {
-  require places.size == rival.size,
-    extra < places.size,
-    places[extra] != project,
-    rival[extra] == project
-  require every id in 0..places.size {
-    if places[id] == project { rival[id] == project }
-  }
-
-  claim size_of(places, project) < size_of(rival, project)
-
-  no_larger_group(places.with_item_at(extra, project), rival, project)
 }
 
 proof fn smaller_load(
@@ -108,7 +81,7 @@ proof fn smaller_load(
   if projects.size > 0 {
     rest = projects[..projects.size - 1]
     load_by_last(projects, places, owner)
-    load_by_last(projects, rival, owner)
+    load_by_last(projects, rival, owner)  // Both loads are split in the same way.
     if project < rest.size {
       smaller_load(rest, places, rival, owner, project)
     } else {
@@ -126,11 +99,12 @@ proof fn no_larger_load(projects: [Project], places: [Place], rival: [Place], ow
 
   if projects.size > 0 {
     load_by_last(projects, places, owner)
-    load_by_last(projects, rival, owner)
+    load_by_last(projects, rival, owner)  // Both loads are split in the same way.
     no_larger_load(projects[..projects.size - 1], places, rival, owner)
   }
 }
 
+// A supervisor's load is the sum of their groups, taken here one project at a time.
 proof fn load_by_last(projects: [Project], places: [Place], owner: Size) {
   require projects.size > 0
 

@@ -111,7 +111,5 @@ pub proof fn ties_follow_the_lottery(
 
   choice = arranged.students[loser].choices[at]
   prove places[winner] == choice
-  prove would_rather(arranged.students[loser], at, places[loser])
-  prove is_shut_out(arranged, places, loser, choice)
   prove comes_before(arranged.supervisors[arranged.projects[choice].supervisor], winner, loser)
 }

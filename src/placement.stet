@@ -105,7 +105,6 @@ pub fn place(course: Course) -> Placement {
 
   var placement = Placement { places: deferred_acceptance(course, []), closed: [] }
   while next_to_close(course, placement) is some(project) {
-    invariant is_fair(course, placement.closed, placement.places)
     decreases open_count(course, placement.closed)
 
     proof closing_leaves_fewer_open(course, placement.closed, project)

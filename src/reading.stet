@@ -147,8 +147,6 @@ fn read_choices(row: Row, project_names: Names) -> List<ProjectId> {
 
   var choices = List<ProjectId>()
   for column in 1..row.cells.size {
-    invariant are_choices_of(choices, project_names.added, row.cells[1..column])
-
     if row.cells[column].is_empty() { continue }
     project = project_names.id(row, column)
     if choices.has(project) { fail row.mistake("\"{row.cells[column]}\" is chosen twice") }
