@@ -10,7 +10,11 @@
 - **What if a supervisor leaves an applicant unranked?** They tie for last with that supervisor, so an
   oversight can't bar a student from an empty place. A supervisor has no way to refuse a student.
 - **How private can an explanation be?** The groups show that each member chose their project, and a
-  closing shows that few were on it. An explanation adds nothing about others' choices to that.
+  closing shows that few were on it. An explanation adds nothing about others' choices to that, but
+  it does tell a student when they tied with someone who got a place.
+- **Do students see the printed groups?** They list the closings in order, which hints at how many
+  chose each closed project. The spec only asks that explanations be private, so the order is kept for
+  the organizer to check. If students see the list, it may be better in order of names.
 
 ## Rules that must always hold
 1. I get at most one place, and only on an open project that I chose.
@@ -35,7 +39,8 @@
   applicants unranked.
 - A limit or a number of places may be 0. A project whose minimum is 0 never closes, even if it's empty.
 - Groups and their members are printed in order of names, so that they give away no ranking.
-- An explanation names no other student, and gives no count of applicants.
+- An explanation names no other student, and gives no rank, count of applicants or order of closings.
 - Only the lottery is saved between runs. `explain` places everyone afresh from the files as they are.
 - The folder for `--letters` has to be new, and only its owner can read it. Each file is NAME.txt, with
-  `%` escapes for what a file's name can't hold. If the letters can't be saved, no groups are printed.
+  `%` escapes for what a file's name can't hold. If the letters can't be saved, as when a name is too
+  long for a file, no groups are printed.

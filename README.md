@@ -48,24 +48,53 @@ or their supervisor's limit is too low. Then come those that have students, and 
 Within each kind, the one furthest below its minimum closes, and then the last in the lottery.
 
 ## What's proved and what's tested
-Proved for any course, once it's been read and put in lottery order:
+The proofs cover any course, from the rows of its files to each student's place and reasons. They take
+the CSV reader and the rule for matching names as given, and don't rule out a crash.
+
+Reading and the lottery:
+- A course that's accepted has just the names, numbers, choices and ranks that its rows give. No
+  student, project or supervisor is listed twice.
+- Students and projects are put in the order of the rows of lottery.csv, and each student keeps their
+  own choices and ranks. That step refuses a course exactly when a name in it hasn't been drawn.
+- A draw picks each missing name once and no other, and the text that it saves begins with all that
+  lottery.csv held. That the names it adds read back is only tested.
+
+Placing:
 - Each student has at most one place, on an open project that they chose, and no project or supervisor
   is over its limit.
 - A student misses a preferred open project only if it's full, or its supervisor is at their limit,
-  with students who are each ranked higher, or tied and earlier in the lottery.
-- No open project is below its minimum, each closed one was below it when its turn came, and placing
-  always comes to an end.
-- Every missed higher choice gets a true reason, including whether a tie was involved. Putting the
-  reason into words is only tested.
-- A student's explanation stays the same whatever the others chose, as long as the groups, closings,
-  supervisors' rankings and lottery are the same.
+  with students who are each ranked higher, or tied and earlier in the recorded lottery.
+- No other placement that keeps those two rules, on the same open projects, gives any student a choice
+  that they missed.
+- Projects close in just the order given above, each while it's below its minimum. One that closes as
+  hopeless couldn't have reached its minimum, whichever others closed. No open project ends up below
+  its minimum, and placing always comes to an end.
 
-It's also proved that the text a draw makes for lottery.csv begins with all that the file held.
+Explaining:
+- Every missed higher choice gets a true reason, including whether a tie was involved. A letter begins
+  with its student's name and their project, or says that they have none. The rest of its wording is
+  only tested.
+- A letter depends only on its student's name, choices and place, on those projects' names, minimums,
+  places, supervisors and limits, and on what stopped each higher choice. That's whether it was closed,
+  whether it's full, and whether the student tied with someone who got the places. Beyond that, it
+  tells nothing of who else applied, how many were ranked or how, or which project closed first. This
+  doesn't cover the printed groups, or the warnings and errors.
+
+The commands:
+- They place only the course that was read, in the order of its lottery.csv, and make the groups and
+  letters from that placement. Only a draw and the saving of letters can change a file.
+- A letter is only saved under its own student's file name, and `explain` with a name prints nothing
+  but that student's letter, or an error.
+- The names found for a group are exactly its members', in order of names. Laying them out under the
+  right heading is only tested.
 
 Only tested:
-- Reading the files, drawing the lottery and putting the course in its order, the order of closings,
-  printing the groups, and giving each letter to the right student. A separate model checks the whole
-  output for courses of 200 and 1,000 students.
-- That no other fair placement on the same open projects is better for any student, by trying them all
-  on small courses.
+- Following the command line, opening a course's files and splitting them into rows, accepting every
+  valid course, and the messages for mistakes.
+- That the draw is random and even.
+- That the groups are printed and every student's letter is saved or printed, with the right words. A
+  separate model checks the groups and saved letters for courses of 200 and 1,000 students.
+- That each student's file name is their own, and only the folder's owner can read the letters.
 - That the lottery and the letters are saved whole or not at all, through crashes and runs that overlap.
+
+Checked on every run: that a course's projects, supervisors and ranks all refer to things that exist.
