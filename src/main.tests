@@ -260,6 +260,23 @@ test "a student is found however their accent was typed" with scenarios {
   })
 }
 
+test "a student who's listed again, typed a little differently, is refused" with scenarios {
+  (name, again) = each(
+    ("Flo Lee", "Flo  Lee"),
+    ("Flo Lee", "Flo\u{a0}Lee"),
+    ("Flo", "Flo\u{200b}"),
+    ("Flo O'Neil", "Flo O’Neil"),
+    ("Işık", "IŞIK"),
+    ("İpek", "ipek"),
+  )
+
+  with_course(() => {
+    write_file("c/choices.csv", "{choices}{name},Raft\n{again},Gossip\n")
+    expect run_command("draw c")
+      == refusal(1, "choices.csv:8: the student \"{again}\" is listed twice")
+  })
+}
+
 test "an explanation hides who else applied, their ranks and the order of closings" with scenarios {
   with_course(() => {
     record_lottery(["Flo", "Ed", "Di", "Cy", "Bo", "Ann"])

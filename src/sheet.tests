@@ -43,5 +43,5 @@ test "names are the same whatever their case, or however an accent was typed" {
 
 test "a name can't be blank, or able to forge a line of output" {
   var names = Names("student")
-  expect names.add(row_of(each("", "Ann\nBo", "\u{1b}[2J")), 0) fails Mistake { .. }
+  expect names.add(row_of(each("", "\u{200b}", "Ann\nBo", "\u{1b}[2J")), 0) fails Mistake { .. }
 }
