@@ -3,6 +3,7 @@ import server/scenarios {
   CommandResult, check_all_or_nothing, check_concurrent, read_file, read_file_bytes, run_command,
   write_file,
 }
+import ./retyping { Retypings, retyped }
 
 const choices = """
   student,1,2,3
@@ -273,6 +274,24 @@ test "a student who's listed again, typed a little differently, is refused" with
   with_course(() => {
     write_file("c/choices.csv", "{choices}{name},Raft\n{again},Gossip\n")
     expect run_command("draw c")
+      == refusal(1, "choices.csv:8: the student \"{again}\" is listed twice")
+  })
+}
+
+test "a name is one student in every file and command, however it's typed" (retypings: Retypings)
+    with scenarios {
+  name = each("Zoë Lee O'Neil", "İpek Işık", "Οδυσσέας Weiß", "山田 太郎")
+  again = retyped(name, retypings)
+  with_course(() => {
+    write_file("c/choices.csv", "{choices}{name},Raft\n")
+    write_file("c/rankings.csv", "{rankings}Lynch,{again},1\n")
+    record_lottery(["Ed", "Di", "Cy", "Bo", "Ann", again])
+    expect run_command("draw c").stdout == "Added 0 students and 0 projects to lottery.csv.\n"
+    expect run_command("explain c \"{again}\"").stdout
+      == "Private: for {name}\nYou have a place on Raft with Lynch, your choice 1.\n"
+
+    write_file("c/choices.csv", "{choices}{name},Raft\n{again},Gossip\n")
+    expect run_command("place c")
       == refusal(1, "choices.csv:8: the student \"{again}\" is listed twice")
   })
 }
