@@ -27,9 +27,10 @@
 7. My explanation never reveals another student's choices.
 
 ## Other rules that a user would notice
-- Names match whatever their case, and whichever way an accent was typed. Two students with the same
-  name need something to tell them apart, such as a student number. A name can't hold a control
-  character.
+- Names match whatever their case, their kind or number of spaces, their invisible characters, their
+  letters' width, and whichever way an accent or an apostrophe was typed. Turkish ı and İ count as i.
+  Other accents matter, and so does the alphabet. Two students with the same name need something to
+  tell them apart, such as a student number. A name can't hold a control character.
 - An unknown or repeated name stops the run at the first such mistake, with its file and line. The
   exception is a name in lottery.csv that has left the course, which is passed over.
 - Blank rows and cells among the choices are skipped, so later choices move up. In the other files,

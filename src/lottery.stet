@@ -1,8 +1,8 @@
 // The recorded order of students and projects that settles every tie.
 import csv
 import random
-import unicode
 import ./course { Course, Student, Supervisor }
+import ./names { name_key }
 import ./ordering {
   has_drawn_all, is_drawn, is_drawn_no_later, is_in_order, is_renumbering, lists_each_once,
 }
@@ -79,7 +79,7 @@ fn newcomers(drawn: [Text], take names: List<Text>, edit rng: random.Rng) -> Lis
   claim are_newcomers(result, drawn, old names)
 
   turns = turns_by_key(drawn)
-  names.retain(name => not turns.has(unicode.name_key(name)))
+  names.retain(name => not turns.has(name_key(name)))
   rng.shuffle(edit names)
   names
 }
@@ -139,23 +139,21 @@ fn order(drawn: [Text], names: [Text]) -> List<Size> {
   }
 
   turns = turns_by_key(drawn)
-  turn_of = names.map(name => turns.get(unicode.name_key(name)) else fail NotDrawn { name })
+  turn_of = names.map(name => turns.get(name_key(name)) else fail NotDrawn { name })
   var positions: List<Size> = List.filled_by(names.size, position => position)
   positions.sort_by(position => turn_of[position])
   positions
 }
 
 fn turns_by_key(drawn: [Text]) -> Map<Text, Size> {
-  claim every key, turn in result { turn < drawn.size and unicode.name_key(drawn[turn]) == key }
-  claim every turn, name in drawn {
-    result.get(unicode.name_key(name)) is some(first) and first <= turn
-  }
+  claim every key, turn in result { turn < drawn.size and name_key(drawn[turn]) == key }
+  claim every turn, name in drawn { result.get(name_key(name)) is some(first) and first <= turn }
 
   var turns = Map<Text, Size>()
   for turn, name in drawn {
     invariant every _, first in turns { first < turn }
 
-    key = unicode.name_key(name)
+    key = name_key(name)
     if not turns.has(key) { turns[key] = turn }
   }
 

@@ -1,3 +1,4 @@
+import unicode
 import ./samples { course_of, random_course }
 import ./sheet { Mistake }
 

@@ -4,12 +4,12 @@ import error
 import file_trees
 import io
 import system
-import unicode
 import ./course { Course }
 import ./fairness { is_fair }
 import ./groups { groups_report }
 import ./letter { letter, letter_file_name }
 import ./lottery { Lottery, NotDrawn, read_lottery }
+import ./names { name_key }
 import ./ordering { is_same_name }
 import ./placement { Placement, place }
 import ./reading { CourseFiles, read_course }
@@ -171,8 +171,8 @@ fn print_letters(folder: Path, student: Text?) {
   course = load_in_lottery_order(folder)
   placement = place(course)
   if student is some(name) {
-    key = unicode.name_key(name)
-    id = course.students.find_where(listed => unicode.name_key(listed.name) == key)
+    key = name_key(name)
+    id = course.students.find_where(listed => name_key(listed.name) == key)
       else fail UnknownStudent { name }
     io.write_stdout(letter(course, placement, id))
     return
@@ -180,7 +180,7 @@ fn print_letters(folder: Path, student: Text?) {
 
   var letters = List<(Text, Text)>()
   for id, listed in course.students {
-    letters.push((unicode.name_key(listed.name), letter(course, placement, id)))
+    letters.push((name_key(listed.name), letter(course, placement, id)))
   }
 
   io.write_stdout(letters.sorted().map(((_, text)) => text).join("\n"))

@@ -1,6 +1,7 @@
 // The CSV files of a course, read as rows that know where they came from.
 import csv
 import unicode
+import ./names { name_key }
 import ./ordering { is_same_name }
 
 // A file's header has to begin with these columns.
@@ -75,11 +76,11 @@ pub fn Row.number(self, column: Size, what: Str) -> Size {
   fail @mistake("the {what} is too large")
 }
 
-// Numbers names in the order that they're added, and finds them whatever their case.
+// Numbers names in the order that they're added, and finds them however they're typed.
 pub type Names { noun: Text, ids: Map<Text, Size> = Map(), pub readonly added: List<Text> = [] }
   claim @ids.size == @added.size
-  claim every key, id in @ids { id < @added.size and unicode.name_key(@added[id]) == key }
-  claim every id, name in @added { @ids.get(unicode.name_key(name)) == id }
+  claim every key, id in @ids { id < @added.size and name_key(@added[id]) == key }
+  claim every id, name in @added { @ids.get(name_key(name)) == id }
 
 pub fn Names.new(noun: Str) -> Names {
   claim result.added.size == 0
@@ -94,18 +95,18 @@ pub fn Names.add(edit self, row: Row, column: Size) -> Text {
   }
 
   name = row.cells[column]
-  if name.is_empty() { fail row.mistake("the {@noun} has no name") }
+  if name_key(name).is_empty() { fail row.mistake("the {@noun} has no name") }
   if name.char_list().any(char => char.is_unsafe_to_print()) {
     fail row.mistake("the {@noun}'s name has a control character in it")
   }
 
   if @find(name) is not none { fail row.mistake("the {@noun} \"{name}\" is listed twice") }
-  @ids[unicode.name_key(name)] = @ids.size
+  @ids[name_key(name)] = @ids.size
   @added.push(name)
   name
 }
 
-pub fn Names.find(self, name: Str) -> Size? { @ids.get(unicode.name_key(name)) }
+pub fn Names.find(self, name: Str) -> Size? { @ids.get(name_key(name)) }
 
 // Returns the id of the name in this column of the row.
 pub fn Names.id(self, row: Row, column: Size) -> Size {
