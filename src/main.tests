@@ -134,6 +134,14 @@ test "a mistake exits with 1, and a file that can't be read with 2" with scenari
   })
 }
 
+test "choices whose headings are out of order aren't read as best first" with scenarios {
+  with_drawn_course(() => {
+    write_file("c/choices.csv", choices.replace("student,1,2,3", "student,3,2,1"))
+    expect run_command("explain c Di")
+      == refusal(1, `choices.csv:1: the column "2" has to come before "3"`)
+  })
+}
+
 const expected_groups = """
   Gossip (Liskov): 2 of 3 places
     Bo
