@@ -1,3 +1,4 @@
+import random
 import ./placement { place }
 import ./samples { random_course }
 import ./sheet { Mistake }
@@ -108,4 +109,30 @@ test "a damaged file is refused or placed, and never crashes" (position: u8, byt
   text = bytes.utf8_lossy()
   course = read_course(files) catch Mistake(_) { return }
   expect place(course).places.size == course.students.size
+}
+
+// Rearranges the columns of a file that has no quotes, along with their headings.
+fn with_columns_moved(text: Str, seed: u32) -> Text {
+  rows = text.lines().map(line => line.split(',').list())
+  var columns: List<Int> = List.filled_by(rows[0].size, column => column)
+  var rng = random.new(seed)
+  for _ in 0..rng.below(3) {
+    columns.swap(rng.below(columns.size), rng.below(columns.size))
+  }
+
+  rows.map(cells => columns.map(column => cells.get(column) else "").join(",") + "\n").join("")
+}
+
+test "moving a file's columns never makes a different course" (seed: u32) {
+  course = random_course(seed, 6, 12)
+  (before, after) = each(("", ""), ("Choice ", ""), ("#", " choice"), ("Q7_", ""))
+  headings = List.filled_by(course.projects.size, at => ",{before}{at + 1}{after}").join("")
+  var files = files_of(course)
+  files.choices = "student{headings}\n{files.choices.cut('\n').1 else panic("it has no header")}"
+  expect read_course(files) == course
+
+  edit text = text_of(edit files, each(Sheet.supervisors, :projects, :choices, :rankings))
+  text = with_columns_moved(text, seed)
+  moved = read_course(files) catch Mistake { line: 1, .. } { return }
+  expect moved == course
 }
