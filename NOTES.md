@@ -34,7 +34,9 @@
 - An unknown or repeated name stops the run at the first such mistake, with its file and line. The
   exception is a name in lottery.csv that has left the course, which is passed over.
 - Blank rows and cells among the choices are skipped, so later choices move up. In the other files,
-  columns after the required ones are ignored.
+  columns after the required ones are ignored. No row may have more cells than its header.
+- Choices are read from left to right, whatever their headings say in words. If the numbers in those
+  headings go down, as in `student,1,10,2`, the file is refused.
 - A student can't rank two projects equally. One who chose nothing is listed without a place.
 - A supervisor has one ranking for all their projects. `place` warns of each supervisor who left
   applicants unranked.

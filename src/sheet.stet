@@ -37,6 +37,7 @@ pub fn Sheet.rows(self, text: Str) -> List<Row> {
     fail header.mistake("the header has to begin with {@header}")
   }
 
+  if self is :choices { header.check_numbering() }
   for edit row in rows {
     if row.cells.size > header.cells.size {
       fail row.mistake("this row has more cells than the header")
@@ -46,6 +47,23 @@ pub fn Sheet.rows(self, text: Str) -> List<Row> {
   }
 
   rows
+}
+
+// Choices are read from left to right, so the numbers in their headings mustn't go down.
+fn Row.check_numbering(self) {
+  var previous = "", previous_numbers = List<Int>()
+  for heading in @cells {
+    numbers = unicode
+      .split_where(heading, char => not char.is_digit())
+      .filter_map(digits => digits.to_int())
+    if numbers.is_empty() { continue }
+    if numbers < previous_numbers {
+      fail @mistake("the column \"{heading}\" has to come before \"{previous}\"")
+    }
+
+    previous = heading
+    previous_numbers = numbers
+  }
 }
 
 fn Sheet.all_rows(self, text: Str) -> List<Row> {

@@ -16,6 +16,14 @@ test "a file without its header is refused" {
     == "supervisors.csv:1: the header has to begin with supervisor,limit"
 }
 
+test "headings of choices may be words or blank, but their numbers can't go down" {
+  accepted =
+    each("first,second", "0,1,,4,", "9,10", "1st,2nd", "choix n°1,choix n°2", "第1希望,第2希望")
+  expect Sheet.choices.rows("student,{accepted}") == []
+  refused = each("1,10,2", "2,,1", "2nd,1st", "choix n°2,choix n°1", "第2希望,第1希望")
+  expect Sheet.choices.rows("student,{refused}") fails Mistake { line: 1, .. }
+}
+
 test "a damaged row is refused with its line" {
   expect complaint("supervisor,limit\nLynch, N,4")
     == "supervisors.csv:2: this row has more cells than the header"
