@@ -23,11 +23,12 @@ test "$(ls -l letters | grep -c '^-rw-------')" -eq 50
 ls -ld letters | grep -q '^drwx------'
 "$PROGRAM" explain course ../up | cmp - 'letters/%2e.%2fup.txt'
 
-# A name that's too long for a file stops the run, with no letters saved and no groups printed.
-printf '%0300d\n' 0 >> course/choices.csv
+# Names that are too long for a file still get a letter each, even if they differ only at the end.
+printf '%0300d\n' 1 2 >> course/choices.csv
 "$PROGRAM" draw course
-status=0
-"$PROGRAM" place course --letters long > groups || status=$?
-test "$status" -eq 2
-test ! -e long
-test ! -s groups
+"$PROGRAM" place course --letters long > groups
+test "$(ls long | wc -l)" -eq 52
+for last_digit in 1 2; do
+  name=$(printf '%0300d' "$last_digit")
+  "$PROGRAM" explain course "$name" | cmp - "$(grep -l "for $name" long/*)"
+done
