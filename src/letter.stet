@@ -52,6 +52,8 @@ const awkward_in_file_names = ascii_set(`%/\:*?"<>|`)
 
 // Escapes what a file's name can't hold, in such a way that no two students share a file.
 pub fn letter_file_name(student_name: Str) -> Text {
+  claim result.size <= 255  // The most that a file system allows.
+
   var name = List<u8>()
   for at, byte in student_name.bytes {
     would_hide_file = at == 0 and byte == '.'
