@@ -45,5 +45,5 @@
 - An explanation names no other student, and gives no rank, count of applicants or order of closings.
 - Only the lottery is saved between runs. `explain` places everyone afresh from the files as they are.
 - The folder for `--letters` has to be new, and only its owner can read it. Each file is NAME.txt, with
-  `%` escapes for what a file's name can't hold. If the letters can't be saved, as when a name is too
-  long for a file, no groups are printed.
+  `%` escapes for what a file's name can't hold. A name that's too long for a file is cut short, and
+  ends in `%~` and a code of its own. If the letters can't be saved, no groups are printed.

@@ -1,4 +1,6 @@
 // A student's private explanation.
+import codec
+import sha256
 import ./course { Course, ProjectId, StudentId }
 import ./fairness { is_fair }
 import ./placement { Placement }
@@ -48,12 +50,22 @@ pub proof fn letter_hides_other_choices(
   prove reasons(course, placement, id) == reasons(other, other_placement, other_id)
 }
 
-const awkward_in_file_names = ascii_set(`%/\:*?"<>|`)
-
-// Escapes what a file's name can't hold, in such a way that no two students share a file.
+// Names a student's file, in such a way that no two students share one.
 pub fn letter_file_name(student_name: Str) -> Text {
   claim result.size <= 255  // The most that a file system allows.
 
+  stem = escaped(student_name)
+  whole = "{stem}.txt"
+  if whole.size <= 255 { return whole }
+
+  // The hash stands for what's cut off, and no escaped name has a %~ in it.
+  "{stem.first_bytes(200)}%~{codec.hex(sha256.sha256(student_name)[..16])}.txt"
+}
+
+const awkward_in_file_names = ascii_set(`%/\:*?"<>|`)
+
+// Escapes what a file's name can't hold.
+fn escaped(student_name: Str) -> Text {
   var name = List<u8>()
   for at, byte in student_name.bytes {
     would_hide_file = at == 0 and byte == '.'
@@ -64,7 +76,7 @@ pub fn letter_file_name(student_name: Str) -> Text {
     }
   }
 
-  "{name.into_text() else panic("only ASCII was replaced")}.txt"
+  name.into_text() else panic("only ASCII was replaced")
 }
 
 // What a letter may say of a project, which leaves out its supervisor's ranking.

@@ -54,5 +54,18 @@ test "a letter's file is named after its student, and stays in the folder" {
 
 test "a file's name gives back its student's, so no two students share one" (name: Text) {
   stem = letter_file_name(name).strip_suffix(".txt") else panic("it has no extension")
-  expect stem.percent_decode() == name
+  whole = if escaped(name).size <= 251 { stem } else { escaped(name) }
+  expect whole.percent_decode() == name
+}
+
+test "a name is only shortened if it has to be" {
+  expect letter_file_name("a".repeat(251)) == "{"a".repeat(251)}.txt"
+  expect letter_file_name("ก".repeat(84)).starts_with("{"ก".repeat(66)}%~")
+}
+
+test "a shortened name is still its student's own" (ending: Text, other_ending: Text) {
+  start = each("a", "ก", "/").repeat(252)
+  file_name = letter_file_name(start + ending)
+  expect (file_name == letter_file_name(start + other_ending)) == (ending == other_ending)
+  expect file_name != letter_file_name(file_name.trim_suffix(".txt"))
 }
