@@ -215,6 +215,23 @@ test "groups and their members are in order of names, whatever their case" with 
   })
 }
 
+test "a name with an accent is listed under its plain letter" with scenarios {
+  with_course(() => {
+    write_file("c/projects.csv", "{projects}Élection,Lynch,0,1\n")
+    write_file("c/choices.csv", "student\nZoë\nØyvind\nEva\nŁukasz\nÉmile\nZoe\n")
+    write_file("c/rankings.csv", "supervisor,student,rank\n")
+    expect run_command("draw c").exit_code == 0
+    in_order = ["Émile", "Eva", "Łukasz", "Øyvind", "Zoe", "Zoë"]
+    groups = run_command("place c").stdout
+    expect groups.contains("Without a place:\n  {in_order.join("\n  ")}\n")
+    expect groups.starts_with("Élection (Lynch): 0 of 1 place\n\nPaxos")
+    expect run_command("explain c").stdout
+        .lines()
+        .filter_map(line => line.strip_prefix("Private: for "))
+      == in_order
+  })
+}
+
 const letters: List<(Text, Text)> = [
   ("Ann", "You have a place on Raft with Lynch, your choice 1.\n"),
   (
