@@ -41,7 +41,8 @@
 - A supervisor has one ranking for all their projects. `place` warns of each supervisor who left
   applicants unranked.
 - A limit or a number of places may be 0. A project whose minimum is 0 never closes, even if it's empty.
-- Groups and their members are printed in order of names, so that they give away no ranking.
+- Groups and their members are printed in order of names, so that they give away no ranking. An
+  accented letter goes with its plain one, whatever the language.
 - An explanation names no other student, and gives no rank, count of applicants or order of closings.
 - Only the lottery is saved between runs. `explain` places everyone afresh from the files as they are.
 - The folder for `--letters` has to be new, and only its owner can read it. Each file is NAME.txt, with

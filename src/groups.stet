@@ -1,11 +1,11 @@
 // The report of who is on which project. It's in order of names, so that it gives away no ranking.
 import ./course { Course, Place, ProjectId }
-import ./names { name_key }
+import ./names { sort_key }
 import ./placement { Placement }
 
 pub fn groups_report(course: Course, placement: Placement) -> Text {
   var ids: List<ProjectId> = List.filled_by(course.projects.size, id => id)
-  ids.sort_by(id => name_key(course.projects[id].name))
+  ids.sort_by(id => sort_key(course.projects[id].name))
 
   var sections = List<Text>()
   for id in ids {
@@ -38,14 +38,14 @@ fn students_on(course: Course, placement: Placement, wanted: Place) -> List<Text
   )
 
   // The order is that of their names alone.
-  claim every at in 1..result.size { name_key(result[at - 1]) <= name_key(result[at]) }
+  claim every at in 1..result.size { sort_key(result[at - 1]) <= sort_key(result[at]) }
 
   var names = List<Text>()
   for id, student in course.students {
     if placement.places[id] == wanted { names.push(student.name) }
   }
 
-  names.sort_by(name => name_key(name))
+  names.sort_by(name => sort_key(name))
   names
 }
 

@@ -9,7 +9,7 @@ import ./fairness { is_fair }
 import ./groups { groups_report }
 import ./letter { letter, letter_file_name }
 import ./lottery { Lottery, NotDrawn, read_lottery }
-import ./names { name_key }
+import ./names { name_key, sort_key }
 import ./ordering { is_same_name }
 import ./placement { Placement, place }
 import ./reading { CourseFiles, read_course }
@@ -178,9 +178,9 @@ fn print_letters(folder: Path, student: Text?) {
     return
   }
 
-  var letters = List<(Text, Text)>()
+  var letters = List<((Text, Text), Text)>()
   for id, listed in course.students {
-    letters.push((name_key(listed.name), letter(course, placement, id)))
+    letters.push((sort_key(listed.name), letter(course, placement, id)))
   }
 
   io.write_stdout(letters.sorted().map(((_, text)) => text).join("\n"))

@@ -1,4 +1,5 @@
-// How the names that people type are compared.
+// How the names that people type are compared and sorted.
+import text_search
 import unicode
 
 // Two names have the same key if they're just different ways to type one name. The key is empty if
@@ -12,6 +13,12 @@ pub fn name_key(name: Str) -> Text {
   // Turkish pairs i with İ and ı with I, so all four have to count as one letter.
   capitals = unicode.upper(unicode.nfkd(visible)).replace("I\u{307}", "I")
   unicode.name_key(unicode.words(capitals).join(" ").replace("’", "'"))
+}
+
+// Sorts an accented letter with its plain one, and by the accents only if all else is the same.
+pub fn sort_key(name: Str) -> (Text, Text) {
+  key = name_key(name)
+  (text_search.fold(key), key)
 }
 
 test "names that a reader can tell apart have different keys" {
