@@ -83,6 +83,7 @@ fn load_in_lottery_order(folder: Path) -> Course {
 
 fn draw(folder: Path) {
   claim never uses files except [files.read, io.update]
+  claim before io.update(path: updated) { updated == path_of(folder, :lottery) }
 
   course = load_course(folder)
   path = path_of(folder, :lottery)
@@ -91,6 +92,22 @@ fn draw(folder: Path) {
   io.update(path, saved => {
     // Drawing again never changes a turn that was recorded.
     claim if succeeds and saved is some(before) { before.is_prefix_of(result) }
+
+    // It saves one draw, of the names that this course has and the saved lottery lacks.
+    claim before read_lottery(text) {
+      if saved is some(bytes) { text.bytes == bytes }
+    }
+
+    claim before Lottery.draw_missing(lottery, listed, _) {
+      last read_lottery returned earlier and earlier == lottery and listed == course
+    }
+
+    claim if succeeds {
+      last Lottery.draw_missing returned drawn
+        and last Lottery.appended_to(appended, _) returned text
+        and appended == drawn
+        and result == text.bytes
+    }
 
     recorded: Text = if saved is some(bytes) {
       bytes.utf8() else fail io.error(path, :not_utf8)
@@ -128,7 +145,7 @@ fn save_letters(folder: Path, course: Course, placement: Placement) {
       and file_name == letter_file_name(course.students[reader].name)
   }
 
-  claim never uses file_trees.TreeWriter.add_file except [add_letter]
+  claim never uses files except [file_trees.save_tree_with, add_letter]
 
   options = system.TreeOptions {
     max_total_bytes: Size.largest(),
@@ -144,10 +161,19 @@ fn save_letters(folder: Path, course: Course, placement: Placement) {
 }
 
 fn add_letter(edit tree: file_trees.TreeWriter, file_name: Str, text: Str) {
+  claim never uses files except [file_trees.TreeWriter.add_file]
+  claim before file_trees.TreeWriter.add_file(name: added) { added == file_name }
+
   tree.add_file(file_name, fill: add => add(text))
 }
 
 fn print_groups(folder: Path, letters: Path?) {
+  // No letter gets in among the groups, which anyone may be shown.
+  claim never uses Stdout except [io.write_stdout]
+  claim before io.write_stdout(printed) {
+    last groups_report returned report and printed == report.bytes
+  }
+
   course = load_in_lottery_order(folder)
   warn_of_unranked(course)
   placement = place(course)
