@@ -20,6 +20,10 @@ pub fn letter(course: Course, placement: Placement, id: StudentId) -> Text {
     "Private: for {name}\nYou have no place".bytes.is_prefix_of(result.bytes)
   }
 
+  // It ends with a line for each reason, about the choice that the reason was found for.
+  spec choices = course.students[id].choices.map(choice => terms(course, choice))
+  claim result.bytes.ends_with(reason_lines(choices, reasons(course, placement, id)))
+
   student = course.students[id]
   compose(
     student.name,
@@ -94,12 +98,25 @@ fn terms(course: Course, id: ProjectId) -> Terms {
   }
 }
 
-// The student's place is the first choice that they didn't miss.
 fn compose(student_name: Str, choices: [Terms], missed: [Reason]) -> Text {
+  claim result.bytes
+    == opening(student_name, choices, missed.size).bytes + reason_lines(choices, missed)
+
+  var text = opening(student_name, choices, missed.size)
+  for at, reason in missed { text.add(reason_line(at, choices[at], reason)) }
+  text
+}
+
+spec fn reason_lines(choices: [Terms], missed: [Reason]) -> [u8] {
+  range_list(0, missed.size).flat_map(at => reason_line(at, choices[at], missed[at]).bytes)
+}
+
+// The student's place is the first choice that they didn't miss.
+fn opening(student_name: Str, choices: [Terms], missed_count: Size) -> Text {
   var text = "Private: for {student_name}\n"
-  if choices.get(missed.size) is some(held) {
+  if choices.get(missed_count) is some(held) {
     text.add(
-      "You have a place on {held.project} with {held.supervisor}, your choice {missed.size + 1}.\n"
+      "You have a place on {held.project} with {held.supervisor}, your choice {missed_count + 1}.\n"
     )
   } else if choices.is_empty() {
     text.add("You have no place, because you chose no projects.\n")
@@ -107,11 +124,11 @@ fn compose(student_name: Str, choices: [Terms], missed: [Reason]) -> Text {
     text.add("You have no place on any project that you chose.\n")
   }
 
-  for at, reason in missed {
-    text.add("  Choice {at + 1}, {choices[at].project}: {wording(reason, choices[at])}\n")
-  }
-
   text
+}
+
+fn reason_line(at: Size, choice: Terms, reason: Reason) -> Text {
+  "  Choice {at + 1}, {choice.project}: {wording(reason, choice)}\n"
 }
 
 fn wording(reason: Reason, choice: Terms) -> Text {
