@@ -6,15 +6,23 @@
   chosen tries to keep projects running, but doesn't always place the most students possible.
 - **May a closed project reopen?** It doesn't, even if students who lose their places in later
   closings would have brought it up to its minimum. In 60 generated courses of 200 students, that
-  left 3 of some 970 closed projects that unplaced students could have filled.
+  left 3 of some 970 closed projects that unplaced students could have filled. Say that A and B need 2
+  students and C needs 3, that Ann chose A then C, Bo B then C, and Cy only C, and that Di chose A and B
+  below a project that she gets. C closes first, then the others, and three students who could have run
+  C have no place. The alternative is a last round that reopens such a project.
 - **What if a supervisor leaves an applicant unranked?** They tie for last with that supervisor, so an
   oversight can't bar a student from an empty place. A supervisor has no way to refuse a student.
 - **How private can an explanation be?** The groups show that each member chose their project, and a
   closing shows that few were on it. An explanation adds nothing about others' choices to that, but
   it does tell a student when they tied with someone who got a place.
 - **Do students see the printed groups?** They list the closings in order, which hints at how many
-  chose each closed project. The spec only asks that explanations be private, so the order is kept for
-  the organizer to check. If students see the list, it may be better in order of names.
+  chose each closed project, and in a small course can show one student's choice. If only Ed has no
+  place, and A and B both need 2, the one that he chose closes last. The spec only asks that
+  explanations be private, so the order is kept for the organizer to check. If students see the list,
+  it should be in order of names.
+- **Where in the lottery does a late name go?** Last, so that no recorded turn changes. That includes a
+  student whose name is corrected in choices.csv but not in lottery.csv, who then loses every tie. The
+  alternative is a random turn among those already drawn.
 
 ## Rules that must always hold
 1. I get at most one place, and only on an open project that I chose.
@@ -37,6 +45,7 @@
   columns after the required ones are ignored. No row may have more cells than its header.
 - Choices are read from left to right, whatever their headings say in words. If the numbers in those
   headings go down, as in `student,1,10,2`, the file is refused.
+- A course's file can't be a link that leads out of its folder.
 - A student can't rank two projects equally. One who chose nothing is listed without a place.
 - A supervisor has one ranking for all their projects. `place` warns of each supervisor who left
   applicants unranked.

@@ -56,8 +56,9 @@ Reading and the lottery:
   student, project or supervisor is listed twice.
 - Students and projects are put in the order of the rows of lottery.csv, and each student keeps their
   own choices and ranks. That step refuses a course exactly when a name in it hasn't been drawn.
-- A draw picks each missing name once and no other, and the text that it saves begins with all that
-  lottery.csv held. That the names it adds read back is only tested.
+- A draw picks each name that the saved lottery lacks once, and no other. It only changes lottery.csv,
+  and the text that it saves begins with all that it held. Writing the new names there, so that they
+  read back, is only tested.
 
 Placing:
 - Each student has at most one place, on an open project that they chose, and no project or supervisor
@@ -71,9 +72,9 @@ Placing:
   its minimum, and placing always comes to an end.
 
 Explaining:
-- Every missed higher choice gets a true reason, including whether a tie was involved. A letter begins
-  with its student's name and their project, or says that they have none. The rest of its wording is
-  only tested.
+- A true reason is found for every missed higher choice, including whether a tie was involved. A letter
+  begins with its student's name and their project, or says that they have none, and ends with a line
+  for each reason. The words of those lines are only tested.
 - A letter depends only on its student's name, choices and place, on those projects' names, minimums,
   places, supervisors and limits, and on what stopped each higher choice. That's whether it was closed,
   whether it's full, and whether the student tied with someone who got the places. Beyond that, it
@@ -83,14 +84,17 @@ Explaining:
 The commands:
 - They place only the course that was read, in the order of its lottery.csv, and make the groups and
   letters from that placement. Only a draw and the saving of letters can change a file.
-- A letter is only saved under its own student's file name, and `explain` with a name prints nothing
-  but that student's letter, or an error.
-- The names found for a group are exactly its members', in order of names. Laying them out under the
+- A letter is only handed over to be saved under its own student's file name, which is at most 255
+  bytes long. Writing its text into that file is only tested.
+- `explain` with a name prints nothing but that student's letter, or an error. `place` prints nothing
+  on standard output but the report of the groups.
+- The names found for a group are exactly its members', sorted by name alone. Laying them out under the
   right heading is only tested.
 
 Only tested:
-- Following the command line, opening a course's files and splitting them into rows, accepting every
-  valid course, and the messages for mistakes.
+- Following the command line, opening a course's files, checking their headers and splitting them into
+  rows, accepting every valid course, and the messages for mistakes.
+- Which ways of typing a name count as the same one, and the alphabetical order of names.
 - That the draw is random and even.
 - That the groups are printed and every student's letter is saved or printed, with the right words. A
   separate model checks the groups and saved letters for courses of 200 and 1,000 students.
