@@ -16,7 +16,7 @@ import ./reading { CourseFiles, read_course }
 import ./sheet { Mistake, Sheet }
 
 // Places students on course projects. COURSE is a folder that holds supervisors.csv, projects.csv,
-// choices.csv and rankings.csv.
+// choices.csv and rankings.csv, and may hold withdrawn.csv.
 type Command =
   | draw(course: cli.File)  // record the lottery order that settles ties, in lottery.csv
   | place(course: cli.File, PlaceOptions)  // print the groups
@@ -56,12 +56,17 @@ claim never uses files except [files.read, draw, save_letters]
 
 fn path_of(folder: Path, sheet: Sheet) -> Path { "{folder}/{sheet.file_name()}" }
 
+fn read_optional(path: Path) -> Text? {
+  io.read_text(path) catch io.Error { reason: :missing, .. } { return none }
+}
+
 fn load_course(folder: Path) -> Course {
   read_course(CourseFiles {
     supervisors: io.read_text(path_of(folder, :supervisors)),
     projects: io.read_text(path_of(folder, :projects)),
     choices: io.read_text(path_of(folder, :choices)),
     rankings: io.read_text(path_of(folder, :rankings)),
+    withdrawn: read_optional(path_of(folder, :withdrawn)),
   })
 }
 

@@ -361,3 +361,23 @@ test "whatever fails, all the letters are saved or none" with scenarios {
 test "two runs at once don't mix their letters" with scenarios {
   with_drawn_course(() => check_concurrent("place c --letters out", "place c --letters out"))
 }
+
+test "a withdrawn student has no turn, place, letter or count" with scenarios {
+  with_course(() => {
+    write_file("c/withdrawn.csv", "student\nAnn\n")
+    write_file("c/rankings.csv", rankings.replace("Lynch,Ann,1\n", ""))
+    expect run_command("draw c").stdout == "Added 4 students and 4 projects to lottery.csv.\n"
+    result = run_command("place c --letters out")
+    expect result.stderr == "" and result.stdout.ends_with("Placed 2 of 4 students.\n")
+    expect not result.stdout.contains("Ann") and not run_command("explain c").stdout.contains("Ann")
+    expect read_file("out/Ann.txt") is none and read_file("out/Bo.txt") is not none
+    expect run_command("explain c Ann") == refusal(1, `there's no student called "Ann"`)
+  })
+}
+
+test "a withdrawn.csv that can't be read isn't taken to be missing" with scenarios {
+  with_drawn_course(() => {
+    write_file("c/withdrawn.csv", concat(["student\nZo", [0xeb], "\n"]))
+    expect run_command("place c") == refusal(2, `"c/withdrawn.csv": it isn't UTF-8 text`)
+  })
+}

@@ -15,6 +15,17 @@ spec fn refers_to(cell: Str, names: [Text], id: Size) -> Bool {
   id < names.size and is_same_name(names[id], cell)
 }
 
+// The row has, in this column, a student whom withdrawn.csv names.
+spec fn has_withdrawn(row: Row, column: Size, withdrawn: [Row]) -> Bool {
+  column < row.cells.size and any withdrawal in withdrawn {
+    withdrawal.cells.size >= 1 and is_same_name(withdrawal.cells[0], row.cells[column])
+  }
+}
+
+pub spec fn without_withdrawn(rows: [Row], column: Size, withdrawn: [Row]) -> [Row] {
+  rows.filter(row => not has_withdrawn(row, column, withdrawn))
+}
+
 pub spec fn are_supervisors_of(supervisors: [Supervisor], rows: [Row]) -> Bool {
   supervisors.size == rows.size and every id, supervisor in supervisors {
     cells = rows[id].cells

@@ -2,12 +2,21 @@
 import ./course { Course, Project, ProjectId, Rank, Student, Supervisor }
 import ./meaning {
   are_choices_of, are_distinct, are_projects_of, are_ranks_of, are_students_of, are_supervisors_of,
+  without_withdrawn,
 }
+import ./names { name_key }
 import ./sheet { Names, Row, Sheet }
 
-pub data CourseFiles { supervisors: Text, projects: Text, choices: Text, rankings: Text }
+pub data CourseFiles {
+  supervisors: Text,
+  projects: Text,
+  choices: Text,
+  rankings: Text,
+  withdrawn: Text? = none,
+}
 
 // Students and projects come in the order of their rows, since the lottery hasn't been applied yet.
+// Students who have withdrawn are left out.
 pub fn read_course(files: CourseFiles) -> Course {
   claim if succeeds {
     Sheet.supervisors.rows(files.supervisors) returns rows
@@ -25,12 +34,22 @@ pub fn read_course(files: CourseFiles) -> Course {
 
   claim if succeeds {
     Sheet.choices.rows(files.choices) returns rows
-      and are_students_of(result.students, result.projects.map(project => project.name), rows)
+      and Sheet.withdrawn.optional_rows(files.withdrawn) returns withdrawals
+      and are_students_of(
+        result.students,
+        result.projects.map(project => project.name),
+        without_withdrawn(rows, 0, withdrawals),
+      )
   }
 
   claim if succeeds {
     Sheet.rankings.rows(files.rankings) returns rows
-      and are_ranks_of(result.supervisors, result.students.map(student => student.name), rows)
+      and Sheet.withdrawn.optional_rows(files.withdrawn) returns withdrawals
+      and are_ranks_of(
+        result.supervisors,
+        result.students.map(student => student.name),
+        without_withdrawn(rows, 1, withdrawals),
+      )
   }
 
   claim if succeeds {
@@ -46,9 +65,41 @@ pub fn read_course(files: CourseFiles) -> Course {
     read_supervisors(Sheet.supervisors.rows(files.supervisors), edit supervisor_names)
   projects =
     read_projects(Sheet.projects.rows(files.projects), edit project_names, supervisor_names)
-  students = read_students(Sheet.choices.rows(files.choices), edit student_names, project_names)
-  read_ranks(Sheet.rankings.rows(files.rankings), edit supervisors, supervisor_names, student_names)
+
+  enrolled = Sheet.choices.rows(files.choices)
+  withdrawn = Sheet.withdrawn.optional_rows(files.withdrawn)
+  students = read_students(staying(enrolled, 0, withdrawn), edit student_names, project_names)
+  check_withdrawn(withdrawn, enrolled)
+
+  rankings = staying(Sheet.rankings.rows(files.rankings), 1, withdrawn)
+  read_ranks(rankings, edit supervisors, supervisor_names, student_names)
   Course { supervisors, projects, students }
+}
+
+fn student_keys(rows: [Row]) -> Set<Text> { Set.of(rows.map(row => name_key(row.cells[0]))) }
+
+// Passes over the rows that have a withdrawn student in this column.
+fn staying(take rows: List<Row>, column: Size, withdrawn: [Row]) -> List<Row> {
+  claim result == without_withdrawn(old rows, column, withdrawn)
+
+  if withdrawn.is_empty() { return rows }
+  keys = student_keys(withdrawn)
+  rows.retain(row => not keys.has(name_key(row.cells[column])))
+  rows
+}
+
+// Each withdrawal has to name just one row of choices.csv, or it could remove a namesake too.
+fn check_withdrawn(withdrawn: [Row], enrolled: [Row]) {
+  keys = student_keys(withdrawn)
+  var leavers = Names("student"), seen = Names("student")
+  for row in enrolled {
+    if keys.has(name_key(row.cells[0])) { _ = leavers.add(row, 0) }
+  }
+
+  for row in withdrawn {
+    _ = leavers.id(row, 0)
+    _ = seen.add(row, 0)
+  }
 }
 
 fn read_supervisors(rows: [Row], edit names: Names) -> List<Supervisor> {

@@ -19,15 +19,20 @@ fn text_of(edit files: CourseFiles, sheet: Sheet) -> edit Text {
     :choices => files.choices
     :rankings => files.rankings
     :lottery => panic("the lottery is read separately")
+    :withdrawn => panic("it's optional")
   }
+}
+
+fn complaint_about(files: CourseFiles) -> Text {
+  _ = read_course(files) catch mistake { return "{mistake}" }
+  "none"
 }
 
 // Returns what's wrong once this line is added to one of the valid files.
 fn complaint(sheet: Sheet, line: Str) -> Text {
   var files = valid_files()
   text_of(edit files, sheet).add(line)
-  _ = read_course(files) catch mistake { return "{mistake}" }
-  "none"
+  complaint_about(files)
 }
 
 test "the four files make a course" {
@@ -135,4 +140,42 @@ test "moving a file's columns never makes a different course" (seed: u32) {
   text = with_columns_moved(text, seed)
   moved = read_course(files) catch Mistake { line: 1, .. } { return }
   expect moved == course
+}
+
+test "withdrawing a student is like deleting their rows" (seed: u32, pick: u8) {
+  course = random_course(seed, 9, 6)
+  if course.students.is_empty() { return }
+  name = course.students[Int(pick) % course.students.size].name
+  files = files_of(course)
+  deleted = CourseFiles {
+    ..files,
+    choices: files.choices.lines().filter(line => not line.contains(name)).join("\n"),
+    rankings: files.rankings.lines().filter(line => not line.contains(name)).join("\n"),
+  }
+
+  expect read_course(CourseFiles { ..files, withdrawn: "student\n{name.upper_ascii()}\n" })
+    == read_course(deleted)
+}
+
+test "a withdrawn student's rows are passed over, whatever they say" {
+  var files = CourseFiles { ..valid_files(), withdrawn: "student,why\nCy,moved\n" }
+  files.choices.add("Cy,Paxos,Raft,Raft\n")
+  files.rankings.add("Gray,Cy,1\nLynch,Cy,0\nLynch,cy,2\n")
+  expect read_course(files) == read_course(valid_files())
+}
+
+test "each kind of mistake in withdrawn.csv is refused" {
+  (text, message) = each(
+    ("", "1: the header has to begin with student"),
+    ("student\nAnn\nAnne\nAnn\n", `3: there's no student called "Anne"`),
+    ("student\nAnn\nann\nAnne\n", `3: the student "ann" is listed twice`),
+  )
+  expect complaint_about(CourseFiles { ..valid_files(), withdrawn: text })
+    == "withdrawn.csv:{message}"
+}
+
+test "a late student doesn't vanish with a namesake who has withdrawn" {
+  var files = CourseFiles { ..valid_files(), withdrawn: "student\nAnn\n" }
+  files.choices.add("Ann,Raft\n")
+  expect complaint_about(files) == `choices.csv:4: the student "Ann" is listed twice`
 }

@@ -11,6 +11,7 @@ pub table Sheet | header: Str {
   choices       | "student"
   rankings      | "supervisor,student,rank"
   lottery       | "kind,name"
+  withdrawn     | "student"
 }
 
 pub fn Sheet.file_name(self) -> Text { "{@name}.csv" }
@@ -47,6 +48,11 @@ pub fn Sheet.rows(self, text: Str) -> List<Row> {
   }
 
   rows
+}
+
+// A file that's missing has no rows, though one that's there still needs its header.
+pub fn Sheet.optional_rows(self, text: Text?) -> List<Row> {
+  if text is some(present) { @rows(present) } else { [] }
 }
 
 // Choices are read from left to right, so the numbers in their headings mustn't go down.
