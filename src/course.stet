@@ -1,5 +1,6 @@
 // What is known before anyone is placed: the projects, their supervisors and everyone's rankings.
 import ./fairness { comes_before }
+import ./matching { group_size, supervisor_load }
 
 // Each id is a position in one of the Course's lists.
 pub type StudentId = Size
@@ -21,11 +22,25 @@ pub data Project { name: Text, supervisor: SupervisorId, minimum: Size, places: 
 pub data Student { name: Text, choices: List<ProjectId> }
 
 // Students and projects are listed in lottery order, so the lower id wins any tie.
-pub data Course { supervisors: List<Supervisor>, projects: List<Project>, students: List<Student> }
+pub data Course {
+  supervisors: List<Supervisor>,
+  projects: List<Project>,
+  students: List<Student>,
+  // The places that earlier rounds gave out, or that the organizer promised.
+  published: List<Place>,
+}
   where every supervisor in supervisors { supervisor.ranks.size == students.size },
     every project in projects { project.supervisor < supervisors.size },
     every student in students {
       every choice in student.choices { choice < projects.size }
+    },
+    published.size == students.size,
+    every id, place in published {
+      if place is some(held) { students[id].choices.has(held) }
+    },
+    every id, project in projects { group_size(published, id) <= project.places },
+    every id, supervisor in supervisors {
+      supervisor_load(projects, published, id) <= supervisor.limit
     }
 
 // The project that a student is on, if any. A list of these has one for each student.

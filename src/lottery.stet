@@ -123,6 +123,7 @@ fn renumber(course: Course, student_order: [Size], project_order: [Size]) -> Cou
       name: course.students[id].name,
       choices: course.students[id].choices.map(choice => new_project_ids[choice]),
     }),
+    published: student_order.map(id => course.published[id].map(held => new_project_ids[held])),
   }
 }
 

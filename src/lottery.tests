@@ -52,13 +52,14 @@ test "every order is about as likely" {
   expect counts.size == 6 and counts.values().all(count => 150 <= count <= 250)
 }
 
-test "ranks and choices follow their students and projects into lottery order" {
+test "ranks, choices and published places follow their owners into lottery order" {
   lottery = Lottery {
     students: ["student1", "gone", "STUDENT2", "student0"],
     projects: ["project2", "project0", "project1"],
   }
 
-  course = lottery.arrange(three_by_three())
+  course = lottery.arrange(Course { ..three_by_three(), published: [1, 2, none] })
+  expect course.published == [0, none, 2]
   expect course.projects.map(project => project.places) == [3, 1, 2]
   expect course.supervisors[0].ranks == [2, none, 1]
   expect course.students == [

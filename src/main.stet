@@ -16,7 +16,7 @@ import ./reading { CourseFiles, read_course }
 import ./sheet { Mistake, Sheet }
 
 // Places students on course projects. COURSE is a folder that holds supervisors.csv, projects.csv,
-// choices.csv and rankings.csv, and may hold withdrawn.csv.
+// choices.csv and rankings.csv, and may hold published.csv and withdrawn.csv.
 type Command =
   | draw(course: cli.File)  // record the lottery order that settles ties, in lottery.csv
   | place(course: cli.File, PlaceOptions)  // print the groups
@@ -67,6 +67,7 @@ fn load_course(folder: Path) -> Course {
     choices: io.read_text(path_of(folder, :choices)),
     rankings: io.read_text(path_of(folder, :rankings)),
     withdrawn: read_optional(path_of(folder, :withdrawn)),
+    published: read_optional(path_of(folder, :published)),
   })
 }
 

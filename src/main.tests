@@ -375,9 +375,10 @@ test "a withdrawn student has no turn, place, letter or count" with scenarios {
   })
 }
 
-test "a withdrawn.csv that can't be read isn't taken to be missing" with scenarios {
+test "an optional file that can't be read isn't taken to be missing" with scenarios {
+  path = each("c/withdrawn.csv", "c/published.csv")
   with_drawn_course(() => {
-    write_file("c/withdrawn.csv", concat(["student\nZo", [0xeb], "\n"]))
-    expect run_command("place c") == refusal(2, `"c/withdrawn.csv": it isn't UTF-8 text`)
+    write_file(path, concat(["student\nZo", [0xeb], "\n"]))
+    expect run_command("place c") == refusal(2, "\"{path}\": it isn't UTF-8 text")
   })
 }

@@ -1,6 +1,6 @@
 // What the rows of a course's files say, in the terms that the claims use. None of this runs, and
 // it calls none of the code that it describes.
-import ./course { Project, ProjectId, Student, Supervisor }
+import ./course { Place, Project, ProjectId, Student, Supervisor }
 import ./ordering { is_same_name }
 import ./sheet { Row }
 
@@ -79,5 +79,26 @@ pub spec fn are_ranks_of(supervisors: [Supervisor], student_names: [Text], rows:
         every row in rows { not is_rank_of(row, supervisor.name, student_names[id]) }
       }
     }
+  }
+}
+
+// A student has the place that each of their rows gives them, and none if they have no row.
+pub spec fn are_published_of(
+  published: [Place],
+  student_names: [Text],
+  project_names: [Text],
+  rows: [Row],
+) -> Bool {
+  published.size == student_names.size and every id, place in published {
+    (if place is not none {
+      any row in rows {
+        row.cells.size >= 2 and is_same_name(student_names[id], row.cells[0])
+      }
+    })
+      and every row in rows {
+        if row.cells.size >= 2 and is_same_name(student_names[id], row.cells[0]) {
+          place is some(held) and refers_to(row.cells[1], project_names, held)
+        }
+      }
   }
 }

@@ -69,6 +69,10 @@ pub spec fn is_renumbering(
         and student.choices.size == was.choices.size
         and every at, choice in student.choices { projects[choice] == was.choices[at] }
     }
+    and every id, place in new.published {
+      was = course.published[students[id]]
+      if place is some(held) { was == projects[held] } else { was is none }
+    }
     and every id, supervisor in new.supervisors {
       was = course.supervisors[id]
       supervisor.name == was.name

@@ -1,8 +1,9 @@
 // Builds a Course from the text of its files.
-import ./course { Course, Project, ProjectId, Rank, Student, Supervisor }
+import ./course { Course, Place, Project, ProjectId, Rank, Student, Supervisor }
+import ./matching { group_size, supervisor_load }
 import ./meaning {
-  are_choices_of, are_distinct, are_projects_of, are_ranks_of, are_students_of, are_supervisors_of,
-  without_withdrawn,
+  are_choices_of, are_distinct, are_projects_of, are_published_of, are_ranks_of, are_students_of,
+  are_supervisors_of, without_withdrawn,
 }
 import ./names { name_key }
 import ./sheet { Names, Row, Sheet }
@@ -13,6 +14,7 @@ pub data CourseFiles {
   choices: Text,
   rankings: Text,
   withdrawn: Text? = none,
+  published: Text? = none,
 }
 
 // Students and projects come in the order of their rows, since the lottery hasn't been applied yet.
@@ -53,6 +55,17 @@ pub fn read_course(files: CourseFiles) -> Course {
   }
 
   claim if succeeds {
+    Sheet.published.optional_rows(files.published) returns rows
+      and Sheet.withdrawn.optional_rows(files.withdrawn) returns withdrawals
+      and are_published_of(
+        result.published,
+        result.students.map(student => student.name),
+        result.projects.map(project => project.name),
+        without_withdrawn(rows, 0, withdrawals),
+      )
+  }
+
+  claim if succeeds {
     are_distinct(result.supervisors.map(supervisor => supervisor.name))
       and are_distinct(result.projects.map(project => project.name))
       and are_distinct(result.students.map(student => student.name))
@@ -73,7 +86,11 @@ pub fn read_course(files: CourseFiles) -> Course {
 
   rankings = staying(Sheet.rankings.rows(files.rankings), 1, withdrawn)
   read_ranks(rankings, edit supervisors, supervisor_names, student_names)
-  Course { supervisors, projects, students }
+
+  promises = staying(Sheet.published.optional_rows(files.published), 0, withdrawn)
+  published =
+    read_published(promises, supervisors, projects, students, project_names, student_names)
+  Course { supervisors, projects, students, published }
 }
 
 fn student_keys(rows: [Row]) -> Set<Text> { Set.of(rows.map(row => name_key(row.cells[0]))) }
@@ -178,6 +195,60 @@ fn read_ranks(
     invariant are_ranks_of(supervisors, student_names.added, rows[..at])
 
     record_rank(row, edit supervisors[supervisor_names.id(row, 0)], student_names)
+  }
+}
+
+fn read_published(
+  rows: [Row],
+  supervisors: [Supervisor],
+  projects: [Project],
+  students: [Student],
+  project_names: Names,
+  student_names: Names,
+) -> List<Place> {
+  claim if succeeds {
+    are_published_of(result, student_names.added, project_names.added, rows)
+  }
+
+  var published: List<Place> = List.filled(student_names.added.size, none)
+  for at, row in rows {
+    invariant are_published_of(published, student_names.added, project_names.added, rows[..at])
+
+    student = student_names.id(row, 0)
+    if published[student] is not none {
+      fail row.mistake("the student \"{row.cells[0]}\" is listed twice")
+    }
+
+    project = project_names.id(row, 1)
+    if not students[student].choices.has(project) {
+      fail row.mistake("{students[student].name} didn't choose \"{row.cells[1]}\"")
+    }
+
+    check_room(row, supervisors, projects, published, project)
+    published[student] = project
+  }
+
+  published
+}
+
+// Refuses the row unless the project and its supervisor can each take one more student.
+fn check_room(
+  row: Row,
+  supervisors: [Supervisor],
+  projects: [Project],
+  published: [Place],
+  id: ProjectId,
+) {
+  project = projects[id]
+  if group_size(published, id) >= project.places {
+    fail row.mistake(
+      "this goes beyond {project.name}'s {project.places.with_noun("place", "places")}"
+    )
+  }
+
+  supervisor = supervisors[project.supervisor]
+  if supervisor_load(projects, published, project.supervisor) >= supervisor.limit {
+    fail row.mistake("this goes beyond {supervisor.name}'s limit of {supervisor.limit}")
   }
 }
 

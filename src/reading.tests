@@ -1,6 +1,6 @@
 import random
 import ./placement { place }
-import ./samples { random_course }
+import ./samples { random_course, random_later_round }
 import ./sheet { Mistake }
 
 fn valid_files() -> CourseFiles {
@@ -19,7 +19,7 @@ fn text_of(edit files: CourseFiles, sheet: Sheet) -> edit Text {
     :choices => files.choices
     :rankings => files.rankings
     :lottery => panic("the lottery is read separately")
-    :withdrawn => panic("it's optional")
+    :withdrawn | :published => panic("it's optional")
   }
 }
 
@@ -46,6 +46,7 @@ test "the four files make a course" {
       Project { name: "Gossip", supervisor: 0, minimum: 0, places: 4 },
     ],
     students: [Student { name: "Ann", choices: [1, 0] }, Student { name: "Bo", choices: [] }],
+    published: [none, none],
   }
 }
 
@@ -75,6 +76,11 @@ fn files_of(course: Course) -> CourseFiles {
         files.rankings.add("{supervisor.name},{student.name},{rank}\n")
       }
     }
+
+    if course.published[id] is some(held) {
+      earlier = files.published else "student,project\n"
+      files.published = "{earlier}{student.name},{course.projects[held].name}\n"
+    }
   }
 
   files
@@ -82,7 +88,7 @@ fn files_of(course: Course) -> CourseFiles {
 
 // The claims on read_course would still hold if it refused every course.
 test "a valid course is accepted, and reads back as it was written" (seed: u32) {
-  course = random_course(seed, 12, 6)
+  course = each(random_course(seed, 12, 6), random_later_round(seed, 12, 6))
   expect read_course(files_of(course)) == course
 }
 
@@ -142,15 +148,20 @@ test "moving a file's columns never makes a different course" (seed: u32) {
   expect moved == course
 }
 
+fn without_lines_of(name: Str, text: Str) -> Text {
+  text.lines().filter(line => not line.contains(name)).join("\n")
+}
+
 test "withdrawing a student is like deleting their rows" (seed: u32, pick: u8) {
-  course = random_course(seed, 9, 6)
+  course = random_later_round(seed, 9, 6)
   if course.students.is_empty() { return }
   name = course.students[Int(pick) % course.students.size].name
   files = files_of(course)
   deleted = CourseFiles {
     ..files,
-    choices: files.choices.lines().filter(line => not line.contains(name)).join("\n"),
-    rankings: files.rankings.lines().filter(line => not line.contains(name)).join("\n"),
+    choices: without_lines_of(name, files.choices),
+    rankings: without_lines_of(name, files.rankings),
+    published: files.published.map(text => without_lines_of(name, text)),
   }
 
   expect read_course(CourseFiles { ..files, withdrawn: "student\n{name.upper_ascii()}\n" })
@@ -161,6 +172,7 @@ test "a withdrawn student's rows are passed over, whatever they say" {
   var files = CourseFiles { ..valid_files(), withdrawn: "student,why\nCy,moved\n" }
   files.choices.add("Cy,Paxos,Raft,Raft\n")
   files.rankings.add("Gray,Cy,1\nLynch,Cy,0\nLynch,cy,2\n")
+  files.published = "student,project\nCy,Paxos\nCy,Raft\n"
   expect read_course(files) == read_course(valid_files())
 }
 
@@ -178,4 +190,26 @@ test "a late student doesn't vanish with a namesake who has withdrawn" {
   var files = CourseFiles { ..valid_files(), withdrawn: "student\nAnn\n" }
   files.choices.add("Ann,Raft\n")
   expect complaint_about(files) == `choices.csv:4: the student "Ann" is listed twice`
+}
+
+test "each kind of mistake in published.csv is refused" {
+  (rows, message) = each(
+    ("Anne,Raft", `2: there's no student called "Anne"`),
+    ("Ann,Paxos", `2: there's no project called "Paxos"`),
+    ("Ann", `2: there's no project called ""`),
+    ("Ann,Raft\nann,Gossip", `3: the student "ann" is listed twice`),
+    ("Bo,raft", `2: Bo didn't choose "raft"`),
+    ("Di,Raft\nCy,Raft\nAnn,Raft\nAnne,Raft", "4: this goes beyond Raft's 2 places"),
+    ("Ed,Gossip\nDi,Gossip\nCy,Clocks\nAnn,Gossip", "5: this goes beyond Lynch's limit of 3"),
+  )
+
+  var files = CourseFiles { ..valid_files(), published: "student,project\n{rows}" }
+  files.projects.add("Clocks,Lynch,0,1\n")
+  files.choices.add("Cy,Raft,Clocks\nDi,Raft,Gossip\nEd,Gossip\n")
+  expect complaint_about(files) == "published.csv:{message}"
+}
+
+test "an empty published.csv isn't taken to release every place" {
+  expect complaint_about(CourseFiles { ..valid_files(), published: "" })
+    == "published.csv:1: the header has to begin with student,project"
 }

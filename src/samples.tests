@@ -1,6 +1,6 @@
 // Courses for the tests of several modules.
 import random
-import ./course { Course, Project, ProjectId, Rank, Student, Supervisor }
+import ./course { Course, Place, Project, ProjectId, Rank, Student, Supervisor }
 
 // Each supervisor is a limit and ranks, and each project is a supervisor, a minimum and its places.
 pub fn course_of(
@@ -21,6 +21,7 @@ pub fn course_of(
       name: "student{id}",
       choices: choices[id],
     }),
+    published: List.filled(choices.size, none),
   }
 }
 
@@ -51,4 +52,25 @@ pub fn random_course(seed: u32, max_students: Size, max_projects: Size) -> Cours
   var choices = List<List<ProjectId>>()
   for _ in 0..student_count { choices.push(random_choices(edit rng, projects.size)) }
   course_of(supervisors, projects, choices)
+}
+
+// About half of the students are promised one of their choices, if it fits, whatever their rank.
+pub fn random_later_round(seed: u32, max_students: Size, max_projects: Size) -> Course {
+  course = random_course(seed, max_students, max_projects)
+  var rng = random.new(Int(seed) + 1), published = List<Place>()
+  var places = course.projects.map(project => Int(project.places))
+  var limits = course.supervisors.map(supervisor => Int(supervisor.limit))
+  for student in course.students {
+    if student.choices.get(rng.below(2 * student.choices.size + 1)) is some(choice)
+        and places[choice] > 0
+        and limits[course.projects[choice].supervisor] > 0 {
+      places[choice] -= 1
+      limits[course.projects[choice].supervisor] -= 1
+      published.push(choice)
+    } else {
+      published.push(none)
+    }
+  }
+
+  Course { ..course, published }
 }

@@ -12,6 +12,7 @@ pub table Sheet | header: Str {
   rankings      | "supervisor,student,rank"
   lottery       | "kind,name"
   withdrawn     | "student"
+  published     | "student,project"
 }
 
 pub fn Sheet.file_name(self) -> Text { "{@name}.csv" }
