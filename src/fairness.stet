@@ -61,7 +61,7 @@ pub spec fn would_rather(student: Student, at: Int, place: Place) -> Bool {
   every earlier in 0..at + 1 { place != student.choices[earlier] }
 }
 
-// Rules 1 to 3 of NOTES.md.
+// Rules 1 to 3 of NOTES.md, when nothing is published.
 pub spec fn is_fair(course: Course, closed: [ProjectId], places: [Place]) -> Bool {
   is_within_limits(course, places)
     and every id, student in course.students {
@@ -71,6 +71,40 @@ pub spec fn is_fair(course: Course, closed: [ProjectId], places: [Place]) -> Boo
       every at, choice in student.choices {
         if would_rather(student, at, places[id]) {
           closed.has(choice) or is_shut_out(course, places, id, choice)
+        }
+      }
+    }
+}
+
+// The project is full, or its supervisor is at their limit, and each of the students who have those
+// places has a published one or comes before this student.
+pub spec fn has_no_room(course: Course, places: [Place], student: Int, project: Int) -> Bool {
+  owner = course.projects[project].supervisor
+  supervisor = course.supervisors[owner]
+  (size_of(places, project) == course.projects[project].places and every other, place in places {
+    if place is some(held) and held == project and course.published[other] is none {
+      comes_before(supervisor, other, student)
+    }
+  })
+    or (load_of(course.projects, places, owner) == supervisor.limit
+      and every other, place in places {
+        if is_under(course.projects, place, owner) and course.published[other] is none {
+          comes_before(supervisor, other, student)
+        }
+      })
+}
+
+// Rules 1 to 3 and 8 of NOTES.md, in any round.
+pub spec fn is_fair_round(course: Course, closed: [ProjectId], places: [Place]) -> Bool {
+  is_within_limits(course, places)
+    and every id, promised in course.published { promised is none or places[id] == promised }
+    and every id, student in course.students {
+      if places[id] is some(held) { student.choices.has(held) and not closed.has(held) }
+    }
+    and every id, student in course.students {
+      every at, choice in student.choices {
+        if course.published[id] is none and would_rather(student, at, places[id]) {
+          closed.has(choice) or has_no_room(course, places, id, choice)
         }
       }
     }

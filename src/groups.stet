@@ -14,7 +14,9 @@ pub fn groups_report(course: Course, placement: Placement) -> Text {
     members = students_on(course, placement, id)
     supervisor = course.supervisors[project.supervisor].name
     places = project.places.with_noun("place", "places")
-    sections.push(section("{project.name} ({supervisor}): {members.size} of {places}", members))
+    var heading = "{project.name} ({supervisor}): {members.size} of {places}"
+    if members.size < project.minimum { heading.add(", below its minimum of {project.minimum}") }
+    sections.push(section(heading, members))
   }
 
   closed = placement.closed.map(id => course.projects[id].name)

@@ -2,13 +2,14 @@
 import codec
 import sha256
 import ./course { Course, ProjectId, StudentId }
-import ./fairness { is_fair }
+import ./fairness { is_fair_round }
 import ./placement { Placement }
 import ./privacy { looks_the_same }
 import ./reasons { Decider, Reason, reasons }
 
 pub fn letter(course: Course, placement: Placement, id: StudentId) -> Text {
-  proved require is_fair(course, placement.closed, placement.places) and id < course.students.size
+  proved require is_fair_round(course, placement.closed, placement.places)
+    and id < course.students.size
 
   // It's addressed to this student, and gives the place that they really have.
   spec name = course.students[id].name
@@ -42,8 +43,8 @@ pub proof fn letter_hides_other_choices(
   other_placement: Placement,
   other_id: StudentId,
 ) {
-  require is_fair(course, placement.closed, placement.places), id < course.students.size
-  require is_fair(other, other_placement.closed, other_placement.places),
+  require is_fair_round(course, placement.closed, placement.places), id < course.students.size
+  require is_fair_round(other, other_placement.closed, other_placement.places),
     other_id < other.students.size
   require looks_the_same(course, placement, id, other, other_placement, other_id)
   claim letter(course, placement, id) == letter(other, other_placement, other_id)
@@ -142,6 +143,8 @@ fn wording(reason: Reason, choice: Terms) -> Text {
       "{choice.supervisor} has reached their limit of {limit} across all their projects. "
         + "Everyone they took was {standing(decider)}."
     }
+    :own_place_kept => "You are keeping your published place."
+    :others_places_kept => "It has no room for you, because published places are kept."
   }
 }
 

@@ -1,7 +1,7 @@
-import ./placement { place }
-import ./samples { course_of, random_course }
+import ./rounds { place_round }
+import ./samples { course_of, random_course, random_later_round }
 
-fn letter_of(course: Course, id: StudentId) -> Text { letter(course, place(course), id) }
+fn letter_of(course: Course, id: StudentId) -> Text { letter(course, place_round(course), id) }
 
 test "a student who chose nothing is told so" {
   expect letter_of(course_of([], [], [[]]), 0)
@@ -20,8 +20,8 @@ test "a limit of 0 isn't blamed on other students" {
 }
 
 test "a letter has a line for each higher choice, and names no other student" (seed: u32) {
-  course = random_course(seed, 12, 6)
-  placement = place(course)
+  course = each(random_course(seed, 12, 6), random_later_round(seed, 12, 6))
+  placement = place_round(course)
   for id, student in course.students {
     text = letter(course, placement, id)
     lines = text.lines()

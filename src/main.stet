@@ -5,14 +5,15 @@ import file_trees
 import io
 import system
 import ./course { Course }
-import ./fairness { is_fair }
+import ./fairness { is_fair_round }
 import ./groups { groups_report }
 import ./letter { letter, letter_file_name }
 import ./lottery { Lottery, NotDrawn, read_lottery }
 import ./names { name_key, sort_key }
 import ./ordering { is_same_name }
-import ./placement { Placement, place }
+import ./placement { Placement }
 import ./reading { CourseFiles, read_course }
+import ./rounds { place_round }
 import ./sheet { Mistake, Sheet }
 
 // Places students on course projects. COURSE is a folder that holds supervisors.csv, projects.csv,
@@ -39,16 +40,16 @@ claim before Lottery.arrange(lottery, course) {
     and (last read_course returned listed and listed == course)
 }
 
-claim before place(course) {
+claim before place_round(course) {
   last Lottery.arrange returned arranged and arranged == course
 }
 
 claim before groups_report(course, placement) {
-  last place(placed) returned outcome and placed == course and outcome == placement
+  last place_round(placed) returned outcome and placed == course and outcome == placement
 }
 
 claim before letter(course, placement, _) {
-  last place(placed) returned outcome and placed == course and outcome == placement
+  last place_round(placed) returned outcome and placed == course and outcome == placement
 }
 
 // Only a draw and the saving of letters can change a file.
@@ -141,7 +142,7 @@ fn warn_of_unranked(course: Course) {
 
 // The folder has to be new and appears whole or not at all, so it never mixes two runs' letters.
 fn save_letters(folder: Path, course: Course, placement: Placement) {
-  proved require is_fair(course, placement.closed, placement.places)
+  proved require is_fair_round(course, placement.closed, placement.places)
 
   // A letter only goes into the file that's named after its own student.
   claim before add_letter(_, file_name, contents) {
@@ -182,7 +183,7 @@ fn print_groups(folder: Path, letters: Path?) {
 
   course = load_in_lottery_order(folder)
   warn_of_unranked(course)
-  placement = place(course)
+  placement = place_round(course)
   if letters is some(to) { save_letters(to, course, placement) }
   io.write_stdout(groups_report(course, placement))
 }
@@ -201,7 +202,7 @@ fn print_letters(folder: Path, student: Text?) {
   }
 
   course = load_in_lottery_order(folder)
-  placement = place(course)
+  placement = place_round(course)
   if student is some(name) {
     key = name_key(name)
     id = course.students.find_where(listed => name_key(listed.name) == key)

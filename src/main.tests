@@ -382,3 +382,83 @@ test "an optional file that can't be read isn't taken to be missing" with scenar
     expect run_command("place c") == refusal(2, "\"{path}\": it isn't UTF-8 text")
   })
 }
+
+const first_round = "student,project\nAnn,Raft\nBo,Gossip\nCy,Raft\nDi,Gossip\n"
+
+fn with_published_course(scene: fn()) {
+  with_course(() => {
+    record_lottery(["Di", "Cy", "Ed", "Ann", "Bo", "Flo"])
+    write_file("c/published.csv", first_round)
+    scene()
+  })
+}
+
+// Flo arrives late, and Lynch ranks her as high as anyone.
+fn add_flo() {
+  write_file("c/choices.csv", "{choices}Flo,Raft,Paxos,Gossip\n")
+  write_file("c/rankings.csv", "{rankings}Lynch,Flo,1\nLiskov,Flo,2\n")
+}
+
+test "the room that a withdrawal frees goes to a student without a published place" with scenarios {
+  with_published_course(() => {
+    write_file("c/withdrawn.csv", "student\nAnn\n")
+    expect run_command("explain c").stdout == """
+      Private: for Bo
+      You have a place on Gossip with Liskov, your choice 2.
+        Choice 1, Raft: You are keeping your published place.
+
+      Private: for Cy
+      You have a place on Raft with Lynch, your choice 1.
+
+      Private: for Di
+      You have a place on Gossip with Liskov, your choice 3.
+        Choice 1, Clocks: It was closed, as its group was below the minimum of 2.
+        Choice 2, Raft: You are keeping your published place.
+
+      Private: for Ed
+      You have a place on Paxos with Lynch, your choice 1.
+
+      """
+  })
+}
+
+test "a late student is told that published places are kept, and no other letter changes"
+    with scenarios {
+  with_published_course(() => {
+    add_flo()
+    earlier = letters.map(((name, body)) => "Private: for {name}\n{body}\n").join("")
+    expect run_command("explain c").stdout == earlier + """
+      Private: for Flo
+      You have a place on Gossip with Liskov, your choice 3.
+        Choice 1, Raft: It has no room for you, because published places are kept.
+        Choice 2, Paxos: It has no room for you, because published places are kept.
+
+      """
+  })
+}
+
+test "a closed project may run in a later round, and a short one says so" with scenarios {
+  with_published_course(() => {
+    write_file("c/withdrawn.csv", "student\nDi\n")
+    write_file("c/choices.csv", choices.replace("Paxos,Raft", "Paxos,Raft,Clocks\nFlo,Clocks"))
+    write_file("c/rankings.csv", "{rankings}Liskov,Ed,2\nLiskov,Flo,3\n")
+    expect run_command("place c").stdout == """
+      Clocks (Liskov): 2 of 2 places
+        Ed
+        Flo
+
+      Gossip (Liskov): 1 of 3 places, below its minimum of 2
+        Bo
+
+      Paxos (Lynch): 0 of 2 places
+
+      Raft (Lynch): 2 of 2 places
+        Ann
+        Cy
+
+      Placed 5 of 5 students.
+
+      """
+    expect read_file("c/published.csv") == first_round
+  })
+}

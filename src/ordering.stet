@@ -1,7 +1,7 @@
 // What it means to put a course in lottery order, in the terms that the claims use. None of this
 // runs, and apart from `name_key` it calls none of the code that it describes.
 import ./course { Course, Place, ProjectId, StudentId }
-import ./fairness { comes_before, is_fair, is_ranked_higher, is_shut_out, would_rather }
+import ./fairness { comes_before, is_fair_round, is_ranked_higher, is_shut_out, would_rather }
 import ./lottery { Lottery }
 import ./names { name_key }
 
@@ -82,7 +82,8 @@ pub spec fn is_renumbering(
 }
 
 // The harm to avoid, in terms of the course as it was read: someone holds a project that another
-// student wanted more, with neither a better rank nor the same rank and an earlier turn.
+// student wanted more, with neither a better rank nor the same rank and an earlier turn. Published
+// places are the only exception.
 pub proof fn ties_follow_the_lottery(
   lottery: Lottery,
   course: Course,
@@ -96,7 +97,8 @@ pub proof fn ties_follow_the_lottery(
   at: Size,
 ) {
   require is_in_order(lottery, arranged), is_renumbering(course, arranged, students, projects)
-  require is_fair(arranged, closed, places), winner < places.size, loser < places.size
+  require is_fair_round(arranged, closed, places), winner < places.size, loser < places.size
+  require course.published[students[winner]] is none, course.published[students[loser]] is none
 
   spec student = course.students[students[loser]]
 

@@ -69,6 +69,7 @@ fn next_to_close(course: Course, placement: Placement) -> ProjectId? {
   first.map(((_, _, id)) => id)
 }
 
+// Places everyone, as if nothing were published. `rounds.place_round` keeps what is.
 pub fn place(course: Course) -> Placement {
   claim terminates
   claim is_fair(course, result.closed, result.places)

@@ -1,7 +1,7 @@
 // What a student's letter may depend on. None of this runs, and it shares no code with the letter,
 // so a fact that's added to a letter isn't allowed here by accident.
 import ./course { Course, ProjectId, StudentId }
-import ./fairness { is_under, size_of, would_rather }
+import ./fairness { is_shut_out, is_under, size_of, would_rather }
 import ./placement { Placement }
 
 // The project's name and size, and its supervisor's name and limit. No student has a say in these.
@@ -11,9 +11,14 @@ spec fn terms_of(course: Course, id: ProjectId) -> (Text, Size, Size, Text, Size
   (project.name, project.minimum, project.places, supervisor.name, supervisor.limit)
 }
 
-// The printed groups show whether a project is closed or full. They don't show `has_tie`, which is
-// whether the student has the same rank as anyone who got the places.
-spec type Obstacle = closed | full(has_tie: Bool) | has_room(has_tie: Bool)
+// `has_tie` is whether the student has the same rank as anyone who got the places. If the places
+// didn't all go to students who are ahead, all that counts is whether the student's own is
+// published.
+spec type Obstacle =
+  | closed
+  | published(is_own: Bool)
+  | full(has_tie: Bool)
+  | has_room(has_tie: Bool)
 
 spec fn obstacle(
   course: Course,
@@ -25,6 +30,8 @@ spec fn obstacle(
   ranks = course.supervisors[project.supervisor].ranks
   if placement.closed.has(choice) {
     :closed
+  } else if not is_shut_out(course, placement.places, id, choice) {
+    :published(course.published[id] is not none)
   } else if size_of(placement.places, choice) == project.places {
     :full(any other, place in placement.places { place == choice and ranks[other] == ranks[id] })
   } else {

@@ -1,20 +1,27 @@
 // Why a student missed each of their higher choices.
-import ./course { Course, Place, Project, ProjectId, Rank, StudentId, Supervisor }
+import ./course { Course, Place, Project, ProjectId, StudentId, Supervisor }
 import ./fairness {
-  is_fair, is_project_taken, is_ranked_higher, is_supervisor_taken, is_under, would_rather,
+  has_no_room, is_fair_round, is_project_taken, is_ranked_higher, is_shut_out, is_supervisor_taken,
+  is_under, would_rather,
 }
-import ./matching { group_size, is_supervised_by }
+import ./matching { group_size, is_supervised_by, supervisor_load }
 import ./placement { Placement }
 
 // Whether everyone who got the places was ranked higher, or someone only won the tie.
 pub type Decider = rank | lottery
 
 // A reason holds no name or number, so it has nowhere to carry another student's choices.
-pub type Reason = closed | project_full(Decider) | supervisor_full(Decider)
+pub type Reason =
+  | closed
+  | project_full(Decider)
+  | supervisor_full(Decider)
+  | own_place_kept
+  | others_places_kept
 
 // Returns a reason for each choice above the student's place, in the order of their choices.
 pub fn reasons(course: Course, placement: Placement, id: StudentId) -> List<Reason> {
-  proved require is_fair(course, placement.closed, placement.places) and id < course.students.size
+  proved require is_fair_round(course, placement.closed, placement.places)
+    and id < course.students.size
   spec student = course.students[id]
   claim result.size <= student.choices.size
   claim every at in 0..student.choices.size {
@@ -23,7 +30,15 @@ pub fn reasons(course: Course, placement: Placement, id: StudentId) -> List<Reas
 
   claim every at, reason in result { is_true(course, placement, id, student.choices[at], reason) }
 
-  own_reasons(course.supervisors, course.projects, placement, id, course.students[id].choices)
+  is_published = course.published[id] is not none
+  own_reasons(
+    course.supervisors,
+    course.projects,
+    placement,
+    id,
+    course.students[id].choices,
+    is_published,
+  )
 }
 
 // This is given one student's choices and not the Course, so it can't read anyone else's.
@@ -33,41 +48,53 @@ fn own_reasons(
   placement: Placement,
   id: StudentId,
   choices: [ProjectId],
+  is_published: Bool,
 ) -> List<Reason> {
   missed = choices.find_where(choice => placement.places[id] == choice) else choices.size
-  choices[..missed].map(choice => reason(supervisors, projects, placement, id, choice))
+  kept: Reason = if is_published { :own_place_kept } else { :others_places_kept }
+  choices[..missed].map(
+    choice => ordinary_reason(supervisors, projects, placement, id, choice) else kept
+  )
 }
 
-fn reason(
+// Returns none if only published places can explain why the student missed this choice.
+fn ordinary_reason(
   supervisors: [Supervisor],
   projects: [Project],
   placement: Placement,
   id: StudentId,
   choice: ProjectId,
-) -> Reason {
+) -> Reason? {
   if placement.closed.has(choice) { return :closed }
+  places = placement.places
   owner = projects[choice].supervisor
-  ranks = supervisors[owner].ranks
-  if group_size(placement.places, choice) == projects[choice].places {
-    :project_full(decider(ranks, placement.places, id, place => place == choice))
-  } else {
+  supervisor = supervisors[owner]
+  if group_size(places, choice) == projects[choice].places {
+    :project_full(try decider(supervisor, places, id, place => place == choice))
+  } else if supervisor_load(projects, places, owner) == supervisor.limit {
     :supervisor_full(
-      decider(ranks, placement.places, id, place => is_supervised_by(projects, place, owner))
+      try decider(supervisor, places, id, place => is_supervised_by(projects, place, owner))
     )
+  } else {
+    none
   }
 }
 
+// Returns none unless everyone whose place is contested is ahead of the student.
 inline fn decider(
-  ranks: [Rank?],
+  supervisor: Supervisor,
   places: [Place],
   id: StudentId,
   is_contested: pure fn(Place) -> Bool,
-) -> Decider {
+) -> Decider? {
+  var found = Decider.rank
   for other, place in places {
-    if is_contested(place) and ranks[other] == ranks[id] { return :lottery }
+    if not is_contested(place) { continue }
+    if not supervisor.prefers(other, id) { return none }
+    if supervisor.ranks[other] == supervisor.ranks[id] { found = :lottery }
   }
 
-  :rank
+  found
 }
 
 // What each reason tells the student.
@@ -91,5 +118,15 @@ pub spec fn is_true(
       and (decider is :rank) == every other, place in places {
         if is_under(course.projects, place, owner) { is_ranked_higher(supervisor, other, id) }
       }
+    :own_place_kept => course.published[id] is not none
+      and places[id] == course.published[id]
+      and has_no_ordinary_reason(course, placement, id, choice)
+    :others_places_kept => course.published[id] is none
+      and has_no_room(course, places, id, choice)
+      and has_no_ordinary_reason(course, placement, id, choice)
   }
+}
+
+spec fn has_no_ordinary_reason(course: Course, placement: Placement, id: Int, choice: Int) -> Bool {
+  not placement.closed.has(choice) and not is_shut_out(course, placement.places, id, choice)
 }

@@ -1,7 +1,9 @@
-import ./placement { place }
+import ./rounds { place_round }
 import ./samples { course_of }
 
-fn reasons_of(course: Course, id: StudentId) -> List<Reason> { reasons(course, place(course), id) }
+fn reasons_of(course: Course, id: StudentId) -> List<Reason> {
+  reasons(course, place_round(course), id)
+}
 
 test "only the choices above a student's place have reasons" {
   course =
@@ -24,4 +26,27 @@ test "a tie with someone on another project didn't decide a full one" {
 test "unranked students tie with each other" {
   course = course_of([(2, [none, none])], [(0, 0, 1)], [[0], [0]])
   expect reasons_of(course, 1) == [:project_full(:lottery)]
+}
+
+test "published places are only blamed if one of their holders isn't ahead" {
+  course = course_of([(2, [2, 1, 2, 2, 3])], [(0, 0, 2), (0, 0, 1)], List.filled(5, [0, 1]))
+  later = Course { ..course, published: [none, none, 0, none, none] }
+  expect reasons_of(later, 0) == [:others_places_kept, :others_places_kept]
+  expect reasons_of(later, 3) == [:project_full(:lottery), :supervisor_full(:lottery)]
+  expect reasons_of(later, 4) == [:project_full(:rank), :supervisor_full(:rank)]
+}
+
+test "a published student gets an ordinary reason wherever it's true" {
+  course = course_of(
+    [(1, [2, 1]), (9, [1, 1])],
+    [(0, 0, 1), (0, 0, 1), (1, 1, 1), (1, 0, 1), (1, 0, 1)],
+    [[0, 1, 2, 3, 4], [0]],
+  )
+  expect reasons_of(Course { ..course, published: [4, none] }, 0)
+    == [:project_full(:rank), :supervisor_full(:rank), :closed, :own_place_kept]
+}
+
+test "a student who helps to fill a supervisor's limit isn't ahead of themselves" {
+  course = course_of([(2, [2, 1])], [(0, 0, 1), (0, 0, 2)], [[0, 1], [1]])
+  expect reasons_of(Course { ..course, published: [1, 1] }, 0) == [:own_place_kept]
 }
