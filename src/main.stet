@@ -12,6 +12,7 @@ import ./lottery { Lottery, NotDrawn, read_lottery }
 import ./names { name_key, sort_key }
 import ./ordering { is_same_name }
 import ./placement { Placement }
+import ./publishing { published_text }
 import ./reading { CourseFiles, read_course }
 import ./rounds { place_round }
 import ./sheet { Mistake, Sheet }
@@ -21,6 +22,7 @@ import ./sheet { Mistake, Sheet }
 type Command =
   | draw(course: cli.File)  // record the lottery order that settles ties, in lottery.csv
   | place(course: cli.File, PlaceOptions)  // print the groups
+  | publish(course: cli.File, PlaceOptions)  // print the groups, and keep them in published.csv
   | explain(course: cli.File, student: Text?)  // print one student's explanation, or everyone's
 
 data PlaceOptions {
@@ -52,8 +54,12 @@ claim before letter(course, placement, _) {
   last place_round(placed) returned outcome and placed == course and outcome == placement
 }
 
-// Only a draw and the saving of letters can change a file.
-claim never uses files except [files.read, draw, save_letters]
+claim before published_text(course, placement) {
+  last place_round(placed) returned outcome and placed == course and outcome == placement
+}
+
+// Only a draw, publishing and the saving of letters can change a file.
+claim never uses files except [files.read, draw, publish, save_letters]
 
 fn path_of(folder: Path, sheet: Sheet) -> Path { "{folder}/{sheet.file_name()}" }
 
@@ -61,18 +67,18 @@ fn read_optional(path: Path) -> Text? {
   io.read_text(path) catch io.Error { reason: :missing, .. } { return none }
 }
 
-fn load_course(folder: Path) -> Course {
-  read_course(CourseFiles {
+fn read_files(folder: Path) -> CourseFiles {
+  CourseFiles {
     supervisors: io.read_text(path_of(folder, :supervisors)),
     projects: io.read_text(path_of(folder, :projects)),
     choices: io.read_text(path_of(folder, :choices)),
     rankings: io.read_text(path_of(folder, :rankings)),
     withdrawn: read_optional(path_of(folder, :withdrawn)),
     published: read_optional(path_of(folder, :published)),
-  })
+  }
 }
 
-fn load_in_lottery_order(folder: Path) -> Course {
+fn load_in_lottery_order(folder: Path, texts: CourseFiles) -> Course {
   claim never uses Random
   claim before read_lottery(text) {
     last io.read_text(path, _) returned saved
@@ -80,7 +86,7 @@ fn load_in_lottery_order(folder: Path) -> Course {
       and saved == text
   }
 
-  course = load_course(folder)
+  course = read_course(texts)
   recorded = io.read_text(path_of(folder, :lottery)) catch io.Error { reason: :missing, .. } {
     fail NoLottery {}
   }
@@ -92,7 +98,7 @@ fn draw(folder: Path) {
   claim never uses files except [files.read, io.update]
   claim before io.update(path: updated) { updated == path_of(folder, :lottery) }
 
-  course = load_course(folder)
+  course = read_course(read_files(folder))
   path = path_of(folder, :lottery)
   seed = Random.below(Int.max_value())
   var added = Lottery {}
@@ -175,17 +181,63 @@ fn add_letter(edit tree: file_trees.TreeWriter, file_name: Str, text: Str) {
 }
 
 fn print_groups(folder: Path, letters: Path?) {
-  // No letter gets in among the groups, which anyone may be shown.
+  // No letter gets in among the groups.
   claim never uses Stdout except [io.write_stdout]
   claim before io.write_stdout(printed) {
     last groups_report returned report and printed == report.bytes
   }
 
-  course = load_in_lottery_order(folder)
+  course = load_in_lottery_order(folder, read_files(folder))
   warn_of_unranked(course)
   placement = place_round(course)
   if letters is some(to) { save_letters(to, course, placement) }
   io.write_stdout(groups_report(course, placement))
+}
+
+fn publish(folder: Path, letters: Path?) {
+  claim never uses files except [files.read, io.lock, save_letters, save_published]
+
+  // What's saved is the placement of the course that had the places which it replaces.
+  claim before save_published(to, earlier, text) {
+    to == folder
+      and (last read_course(parsed) returned _ and parsed.published == earlier)
+      and (last published_text returned written and written == text)
+  }
+
+  // Nothing is published if the letters fail, and no groups are printed unless they're published.
+  claim before save_published(_, _, _) { letters is none or save_letters returned _ }
+  claim never uses Stdout except [io.write_stdout]
+  claim before io.write_stdout(printed) {
+    save_published returned _ and last groups_report returned report and printed == report.bytes
+  }
+
+  // Runs take turns, so that a second one doesn't save letters for places that it can't publish.
+  _turn = io.lock("{folder}/")
+  texts = read_files(folder)
+  course = load_in_lottery_order(folder, texts)
+  warn_of_unranked(course)
+  placement = place_round(course)
+  if letters is some(to) { save_letters(to, course, placement) }
+  save_published(folder, texts.published, published_text(course, placement))
+  io.write_stdout(groups_report(course, placement))
+}
+
+// Fails if the file no longer holds `earlier`, since the organizer may have just promised a place.
+fn save_published(folder: Path, earlier: Text?, text: Str) {
+  claim never uses files except [io.update]
+  claim before io.update(path: updated) { updated == path_of(folder, :published) }
+
+  path = path_of(folder, :published)
+  io.update(path, saved => {
+    claim if succeeds {
+      result == text.bytes
+        and if earlier is some(before) { saved == before.bytes } else { saved is none }
+    }
+
+    is_unchanged = if earlier is some(before) { saved == before.bytes } else { saved is none }
+    if not is_unchanged { fail io.error(path, :changed) }
+    copy text.bytes
+  })
 }
 
 fn print_letters(folder: Path, student: Text?) {
@@ -201,7 +253,7 @@ fn print_letters(folder: Path, student: Text?) {
     }
   }
 
-  course = load_in_lottery_order(folder)
+  course = load_in_lottery_order(folder, read_files(folder))
   placement = place_round(course)
   if student is some(name) {
     key = name_key(name)
@@ -223,6 +275,7 @@ fn run(command: Command) {
   match command {
     :draw(course) => draw(course.path())
     :place(course, options) => print_groups(course.path(), options.letters?.path())
+    :publish(course, options) => publish(course.path(), options.letters?.path())
     :explain(course, student) => print_letters(course.path(), student)
   }
 }

@@ -379,7 +379,8 @@ test "an optional file that can't be read isn't taken to be missing" with scenar
   path = each("c/withdrawn.csv", "c/published.csv")
   with_drawn_course(() => {
     write_file(path, concat(["student\nZo", [0xeb], "\n"]))
-    expect run_command("place c") == refusal(2, "\"{path}\": it isn't UTF-8 text")
+    expect run_command(each("place c", "publish c"))
+      == refusal(2, "\"{path}\": it isn't UTF-8 text")
   })
 }
 
@@ -460,5 +461,72 @@ test "a closed project may run in a later round, and a short one says so" with s
 
       """
     expect read_file("c/published.csv") == first_round
+  })
+}
+
+test "publishing does what placing does, and saves the places" with scenarios {
+  with_drawn_course(() => {
+    expect run_command("publish c --letters out") == CommandResult { stdout: expected_groups }
+    expect read_file("c/published.csv") == first_round
+    for (name, body) in letters {
+      expect read_file("out/{name}.txt") == "Private: for {name}\n{body}"
+    }
+  })
+}
+
+test "publishing again keeps the edited places, and drops only those who withdrew" with scenarios {
+  with_published_course(() => {
+    write_file("c/published.csv", "\u{feff}Student,Project,why\r\nED,raft,promised\r\nAnn,Raft\r\n")
+    write_file("c/withdrawn.csv", "student\nAnn\n")
+    write_file("c/rankings.csv", rankings.replace("Lynch,Ed,4\n", ""))
+    preview = run_command("place c")
+    expect preview.stderr != "" and run_command("publish c") == preview
+    expect read_file("c/published.csv")
+      == "student,project\nBo,Gossip\nCy,Raft\nDi,Gossip\nEd,Raft\n"
+  })
+}
+
+test "nothing is published if the course or the letters fail" with scenarios {
+  with_drawn_course(() => {
+    expect run_command("publish c --letters c")
+      == refusal(2, "the letters weren't saved: c: it already exists")
+    expect read_file("c/published.csv") is none
+
+    write_file("c/published.csv", "{first_round}Ed,Paxos\n")
+    expect run_command("publish c --letters out")
+      == refusal(1, "published.csv:6: this goes beyond Lynch's limit of 2")
+    expect read_file("c/published.csv") == "{first_round}Ed,Paxos\n"
+    expect read_file("out/Ann.txt") is none
+  })
+}
+
+test "whatever fails, the published places are the old ones or the new ones" with scenarios {
+  is_first_round = each(true, false)
+  with_drawn_course(() => {
+    if not is_first_round { write_file("c/published.csv", "student,project\nEd,Raft\n") }
+    check_all_or_nothing("publish c")
+  })
+}
+
+test "two runs that publish at once act as if one ran after the other" with scenarios {
+  set_time_limit(120s)
+  with_drawn_course(() => check_concurrent("publish c --letters one", "publish c --letters two"))
+}
+
+test "an edit that's made while publishing isn't overwritten"
+    with Fs, Disk, FileInfo, FileControl = system.FakeDisk.new() {
+  edited = "{first_round}Flo,Gossip\n"
+  io.make_folders("c")
+  io.save("c/published.csv", edited)
+  earlier: Text? = each(none, first_round)
+  expect save_published("c", earlier, first_round) fails io.Error { reason: :changed, .. }
+  expect io.read_text("c/published.csv") == edited
+}
+
+test "an unknown name in withdrawn.csv stops every command" with scenarios {
+  with_published_course(() => {
+    write_file("c/withdrawn.csv", "student\nAnn\nAnne\n")
+    expect run_command("{each("draw", "place", "publish", "explain")} c")
+      == refusal(1, `withdrawn.csv:3: there's no student called "Anne"`)
   })
 }

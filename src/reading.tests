@@ -1,5 +1,8 @@
 import random
+import unicode
 import ./placement { place }
+import ./publishing { published_text }
+import ./rounds { place_round }
 import ./samples { random_course, random_later_round }
 import ./sheet { Mistake }
 
@@ -212,4 +215,20 @@ test "each kind of mistake in published.csv is refused" {
 test "an empty published.csv isn't taken to release every place" {
   expect complaint_about(CourseFiles { ..valid_files(), published: "" })
     == "published.csv:1: the header has to begin with student,project"
+}
+
+test "what's published reads back, whatever a student and a project are called" (
+  seed: u32,
+  typed: Text,
+) {
+  name: Text = unicode.trim(each("", "\"", ",", "=", "\u{feff}") + typed)
+  quoted = "\"{name.replace("\"", "\"\"")}\""
+  var files = files_of(random_later_round(seed, 9, 6))
+  files.supervisors.add("Gray,1\n")
+  files.projects.add("{quoted},Gray,1,1\n")
+  files.choices.add("{quoted},{quoted}\n")
+  course = read_course(files) catch Mistake { sheet: :projects, .. } { return }
+  placement = place_round(course)
+  files.published = published_text(course, placement)
+  expect read_course(files).published == placement.places
 }
