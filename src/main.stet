@@ -16,6 +16,7 @@ import ./publishing { published_text }
 import ./reading { CourseFiles, read_course }
 import ./rounds { place_round }
 import ./sheet { Mistake, Sheet }
+import ./vacancies { vacancies_report }
 
 // Places students on course projects. COURSE is a folder that holds supervisors.csv, projects.csv,
 // choices.csv and rankings.csv, and may hold published.csv and withdrawn.csv.
@@ -24,6 +25,7 @@ type Command =
   | place(course: cli.File, PlaceOptions)  // print the groups
   | publish(course: cli.File, PlaceOptions)  // print the groups, and keep them in published.csv
   | explain(course: cli.File, student: Text?)  // print one student's explanation, or everyone's
+  | vacancies(course: cli.File)  // print the seats that are still free
 
 data PlaceOptions {
   letters: cli.File?,  // also save each student's explanation, in this new folder
@@ -55,6 +57,10 @@ claim before letter(course, placement, _) {
 }
 
 claim before published_text(course, placement) {
+  last place_round(placed) returned outcome and placed == course and outcome == placement
+}
+
+claim before vacancies_report(course, placement) {
   last place_round(placed) returned outcome and placed == course and outcome == placement
 }
 
@@ -271,12 +277,24 @@ fn print_letters(folder: Path, student: Text?) {
   io.write_stdout(letters.sorted().map(((_, text)) => text).join("\n"))
 }
 
+fn print_vacancies(folder: Path) {
+  claim never uses files except [files.read]
+  claim never uses Stdout except [io.write_stdout]
+  claim before io.write_stdout(printed) {
+    last vacancies_report returned report and printed == report.bytes
+  }
+
+  course = load_in_lottery_order(folder, read_files(folder))
+  io.write_stdout(vacancies_report(course, place_round(course)))
+}
+
 fn run(command: Command) {
   match command {
     :draw(course) => draw(course.path())
     :place(course, options) => print_groups(course.path(), options.letters?.path())
     :publish(course, options) => publish(course.path(), options.letters?.path())
     :explain(course, student) => print_letters(course.path(), student)
+    :vacancies(course) => print_vacancies(course.path())
   }
 }
 

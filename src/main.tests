@@ -526,7 +526,44 @@ test "an edit that's made while publishing isn't overwritten"
 test "an unknown name in withdrawn.csv stops every command" with scenarios {
   with_published_course(() => {
     write_file("c/withdrawn.csv", "student\nAnn\nAnne\n")
-    expect run_command("{each("draw", "place", "publish", "explain")} c")
+    expect run_command("{each("draw", "place", "publish", "explain", "vacancies")} c")
       == refusal(1, `withdrawn.csv:3: there's no student called "Anne"`)
+  })
+}
+
+test "vacancies are the room that the next round would leave" with scenarios {
+  with_published_course(() => {
+    write_file("c/withdrawn.csv", "student\nAnn\n")
+    expect run_command("vacancies c") == CommandResult {
+      stdout: "Liskov can take 2 more:\n  Clocks: 2 free, needs 2 to run\n  Gossip: 1 free\n",
+    }
+
+    expect read_file("c/published.csv") == first_round
+  })
+}
+
+test "a full course has no vacancies" with scenarios {
+  with_published_course(() => {
+    add_flo()
+    write_file("c/published.csv", "{first_round}Flo,Gossip\n")
+    expect run_command("vacancies c") == CommandResult { stdout: "No vacancies.\n" }
+  })
+}
+
+test "vacancies are in order of names, and need the lottery" with scenarios {
+  with_course(() => {
+    write_file("c/supervisors.csv", "supervisor,limit\nLynch,6\nliskov,2\n")
+    expect run_command("vacancies c") == run_command("place c")
+    record_lottery(["Ed", "Di", "Cy", "Bo", "Ann"])
+    write_file("c/withdrawn.csv", "student\nBo\nCy\nDi\n")
+    expect run_command("vacancies c").stdout == """
+      liskov can take 2 more:
+        Clocks: 2 free, needs 2 to run
+        Gossip: 2 free, needs 2 to run
+      Lynch can take 4 more:
+        Paxos: 1 free
+        Raft: 1 free
+
+      """
   })
 }
