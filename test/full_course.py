@@ -1,8 +1,9 @@
 #!/usr/bin/env python3
-"""Runs the built program on courses of 200 students and more, and compares all its groups and
-reasons with a model's. The model goes by names and in rounds, where the program numbers everyone
-and takes one application at a time."""
+"""Runs the built program on courses of 200 students and more, and compares all its groups,
+reasons, vacancies and published places with a model's, through several publications. The model goes
+by names and in rounds, where the program numbers everyone and takes one application at a time."""
 import collections
+import copy
 import csv
 import os
 import random
@@ -35,9 +36,46 @@ class Course:
         rng.shuffle(drawn)
         self.lottery = drawn
         self.turn = {name: turn for turn, (_, name) in enumerate(drawn)}
+        self.published, self.withdrawn = {}, []
+
+    def change(self, rng):
+        """Some students leave, some choose again and some arrive. The organizer releases some
+        places, and promises others wherever they fit."""
+        count, projects = len(self.choices) // 10, list(self.owner)
+        self.withdrawn += rng.sample(list(self.present().choices), count)
+        for s in rng.sample(list(self.published), count):
+            del self.published[s]
+        late = [f"s{len(self.choices) + i}" for i in range(count)]
+        for s in late:
+            self.turn[s] = len(self.lottery)
+            self.lottery.append(("student", s))
+        waiting = [s for s in self.present().choices if s not in self.published]
+        for s in late + rng.sample(waiting, count):
+            self.choices[s] = rng.sample(projects, 4)
+            self.ranks.update({(self.owner[p], s): rng.randint(1, 8) for p in self.choices[s]})
+        for s in rng.sample(late + waiting, count // 2):
+            p, rest = rng.choice(self.choices[s]), self.present().rest()
+            if rest.places[p] > 0 and rest.limit[self.owner[p]] > 0:
+                self.published[s] = p
+
+    def present(self):
+        course = copy.copy(self)
+        course.choices = {s: ps for s, ps in self.choices.items() if s not in self.withdrawn}
+        course.published = {s: p for s, p in self.published.items() if s not in self.withdrawn}
+        return course
+
+    def rest(self):
+        """The students without a published place, on the places and limits that remain."""
+        course = copy.copy(self)
+        course.choices = {s: ps for s, ps in self.choices.items() if s not in self.published}
+        course.places, course.limit = dict(self.places), dict(self.limit)
+        for p in self.published.values():
+            course.places[p] -= 1
+            course.limit[self.owner[p]] -= 1
+        return course
 
     def save(self, folder):
-        os.mkdir(folder)
+        os.makedirs(folder, exist_ok=True)
         for name, header, rows in [
             ("supervisors", "supervisor,limit", self.limit.items()),
             ("projects", "project,supervisor,minimum,places",
@@ -46,7 +84,11 @@ class Course:
              [(s, *choices) for s, choices in self.choices.items()]),
             ("rankings", "supervisor,student,rank", [(*pair, r) for pair, r in self.ranks.items()]),
             ("lottery", "kind,name", self.lottery),
+            ("published", "student,project", self.published.items()),
+            ("withdrawn", "student", [(s,) for s in self.withdrawn]),
         ]:
+            if not rows:
+                continue
             with open(f"{folder}/{name}.csv", "w", newline="") as file:
                 csv.writer(file).writerows([header.split(","), *rows])
 
@@ -70,12 +112,19 @@ class Course:
             if sum(load.values()) == len(asking):
                 return groups
 
-    def place(self):
+    def place_round(self):
+        groups, closed = self.rest().place(never_close=set(self.published.values()))
+        for s, p in self.published.items():
+            groups[p].append(s)
+        return groups, closed
+
+    def place(self, never_close):
         applicants = collections.Counter(p for choices in self.choices.values() for p in choices)
         closed = []
         while True:
             groups = self.match(set(closed))
             short = [p for p in self.owner if p not in closed and len(groups[p]) < self.minimum[p]]
+            short = [p for p in short if p not in never_close]
             if not short:
                 return groups, closed
             hopeless = [p for p in short
@@ -86,7 +135,9 @@ class Course:
     def report(self, groups, closed):
         unplaced = sorted(set(self.choices).difference(*groups.values()))
         sections = [
-            (f"{p} ({self.owner[p]}): {len(groups[p])} of {self.places[p]} places", sorted(groups[p]))
+            (f"{p} ({self.owner[p]}): {len(groups[p])} of {self.places[p]} places"
+             + f", below its minimum of {self.minimum[p]}" * (len(groups[p]) < self.minimum[p]),
+             sorted(groups[p]))
             for p in sorted(self.owner) if p not in closed
         ]
         sections += [("Closed, in this order:", closed)] if closed else []
@@ -99,15 +150,21 @@ class Course:
         if project in closed:
             return f"It was closed, as its group was below the minimum of {self.minimum[project]}."
         owner = self.owner[project]
-        if len(groups[project]) == self.places[project]:
-            winners, start = groups[project], "It is full. Everyone on it"
-        else:
-            winners = [s for p in groups if self.owner[p] == owner for s in groups[p]]
-            start = (f"{owner} has reached their limit of {len(winners)} students across all "
-                     "their projects. Everyone they took")
-        if all(self.rank(project, s) < self.rank(project, student) for s in winners):
-            return f"{start} was ranked above you."
-        return f"{start} was ranked above you, or tied with you and ahead in the lottery."
+        taken = [s for p in groups if self.owner[p] == owner for s in groups[p]]
+        standing = lambda s: (self.rank(project, s), self.turn[s])
+        for winners, room, start in [
+            (groups[project], self.places[project], "It is full. Everyone on it"),
+            (taken, self.limit[owner], f"{owner} has reached their limit of {len(taken)} students "
+             "across all their projects. Everyone they took"),
+        ]:
+            if len(winners) < room or any(standing(s) >= standing(student) for s in winners):
+                continue
+            if all(self.rank(project, s) < self.rank(project, student) for s in winners):
+                return f"{start} was ranked above you."
+            return f"{start} was ranked above you, or tied with you and ahead in the lottery."
+        if student in self.published:
+            return "You are keeping your published place."
+        return "It has no room for you, because published places are kept."
 
     def letter(self, groups, closed, student):
         outcome, reasons = "You have no place on any project that you chose.", ""
@@ -118,16 +175,46 @@ class Course:
             reasons += f"  Choice {number}, {p}: {self.reason(groups, closed, student, p)}\n"
         return f"Private: for {student}\n{outcome}\n{reasons}"
 
+    def vacancies(self, groups, closed):
+        text = ""
+        for owner in sorted(self.limit):
+            projects = sorted(p for p in self.owner if self.owner[p] == owner)
+            unused, lines = self.limit[owner] - sum(len(groups[p]) for p in projects), ""
+            for p in projects:
+                free = min(unused, self.places[p] - len(groups[p]))
+                if p not in closed and free > 0:
+                    lines += f"  {p}: {free} free\n"
+                if p in closed and free >= self.minimum[p]:
+                    lines += f"  {p}: {free} free, needs {self.minimum[p]} to run\n"
+            text += f"{owner} can take {unused} more:\n{lines}" if lines else ""
+        return text or "No vacancies.\n"
+
+
+def check_round(course, folder, name):
+    """Returns the places that were published."""
+    groups, closed = course.place_round()
+    assert run("vacancies", folder) == course.vacancies(groups, closed), f"{name}: vacancies"
+    for command in "place", "publish":
+        letters = f"{name}-{command}"
+        printed = run(command, folder, "--letters", letters)
+        assert printed == course.report(groups, closed), f"{letters}: the groups differ"
+        assert len(os.listdir(letters)) == len(course.choices), f"{letters}: the count differs"
+        for s in course.choices:
+            with open(f"{letters}/{s}.txt") as file:
+                assert file.read() == course.letter(groups, closed, s), f"{letters}: {s}"
+    places = sorted([s, p] for p in groups for s in groups[p])
+    with open(f"{folder}/published.csv", newline="") as file:
+        assert list(csv.reader(file)) == [["student", "project"], *places], f"{name}: published.csv"
+    return dict(places)
+
 
 def check(seed, student_count, choice_count):
     course, folder = Course(seed, student_count, choice_count), f"course{seed}"
-    course.save(folder)
-    groups, closed = course.place()
-    printed = run("place", folder, "--letters", f"letters{seed}")
-    assert printed == course.report(groups, closed), f"the groups of {folder} differ"
-    for student in course.choices:
-        with open(f"letters{seed}/{student}.txt") as file:
-            assert file.read() == course.letter(groups, closed, student), f"{folder}: {student}"
+    rng = random.Random(seed)
+    for number in range(3):
+        course.save(folder)
+        course.published = check_round(course.present(), folder, f"{folder}-round{number}")
+        course.change(rng)
 
 
 for seed, choice_count in enumerate([1, 2, 3, 5, 5, 8, 12, 50]):
