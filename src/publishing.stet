@@ -22,7 +22,8 @@ fn published_rows(course: Course, placement: Placement) -> List<(Text, Text)> {
   claim result.size == placement.places.count(place => place is not none)
   claim every id, place in placement.places {
     if place is some(held) {
-      result.has((course.students[id].name, course.projects[held].name))
+      held < course.projects.size
+        and result.has((course.students[id].name, course.projects[held].name))
     }
   }
 
@@ -30,6 +31,14 @@ fn published_rows(course: Course, placement: Placement) -> List<(Text, Text)> {
 
   var rows = List<(Text, Text)>()
   for id, place in placement.places {
+    invariant rows.size == placement.places[..id].count(earlier => earlier is not none)
+    invariant every earlier in 0..id {
+      if placement.places[earlier] is some(held) {
+        held < course.projects.size
+          and rows.has((course.students[earlier].name, course.projects[held].name))
+      }
+    }
+
     if place is some(held) {
       rows.push((course.students[id].name, course.projects[held].name))
     }

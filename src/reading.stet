@@ -93,7 +93,13 @@ pub fn read_course(files: CourseFiles) -> Course {
   Course { supervisors, projects, students, published }
 }
 
-fn student_keys(rows: [Row]) -> Set<Text> { Set.of(rows.map(row => name_key(row.cells[0]))) }
+fn student_keys(rows: [Row]) -> Set<Text> {
+  claim every key: Text {
+    result.has(key) == any row in rows { row.cells.size >= 1 and name_key(row.cells[0]) == key }
+  }
+
+  Set.of(rows.map(row => name_key(row.cells[0])))
+}
 
 // Passes over the rows that have a withdrawn student in this column.
 fn staying(take rows: List<Row>, column: Size, withdrawn: [Row]) -> List<Row> {
@@ -101,8 +107,14 @@ fn staying(take rows: List<Row>, column: Size, withdrawn: [Row]) -> List<Row> {
 
   if withdrawn.is_empty() { return rows }
   keys = student_keys(withdrawn)
-  rows.retain(row => not keys.has(name_key(row.cells[column])))
-  rows
+  var kept = List<Row>()
+  for at, row in rows {
+    invariant kept == without_withdrawn(rows[..at], column, withdrawn)
+
+    if not keys.has(name_key(row.cells[column])) { kept.push(row) }
+  }
+
+  kept
 }
 
 // Each withdrawal has to name just one row of choices.csv, or it could remove a namesake too.

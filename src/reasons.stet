@@ -1,8 +1,8 @@
 // Why a student missed each of their higher choices.
 import ./course { Course, Place, Project, ProjectId, StudentId, Supervisor }
 import ./fairness {
-  has_no_room, is_fair_round, is_project_taken, is_ranked_higher, is_shut_out, is_supervisor_taken,
-  is_under, would_rather,
+  comes_before, has_no_room, is_fair_round, is_project_taken, is_ranked_higher, is_shut_out,
+  is_supervisor_taken, is_under, would_rather,
 }
 import ./matching { group_size, is_supervised_by, supervisor_load }
 import ./placement { Placement }
@@ -89,6 +89,14 @@ inline fn decider(
 ) -> Decider? {
   var found = Decider.rank
   for other, place in places {
+    invariant every earlier in 0..other {
+      if is_contested(places[earlier]) { comes_before(supervisor, earlier, id) }
+    }
+
+    invariant (found is :rank) == every earlier in 0..other {
+      if is_contested(places[earlier]) { is_ranked_higher(supervisor, earlier, id) }
+    }
+
     if not is_contested(place) { continue }
     if not supervisor.prefers(other, id) { return none }
     if supervisor.ranks[other] == supervisor.ranks[id] { found = :lottery }
