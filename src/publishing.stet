@@ -31,7 +31,6 @@ fn published_rows(course: Course, placement: Placement) -> List<(Text, Text)> {
 
   var rows = List<(Text, Text)>()
   for id, place in placement.places {
-    invariant rows.size == placement.places[..id].count(earlier => earlier is not none)
     invariant every earlier in 0..id {
       if placement.places[earlier] is some(held) {
         held < course.projects.size

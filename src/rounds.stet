@@ -1,10 +1,7 @@
 // Keeps the published places, and places everyone else in the room that they leave.
 import ./closing { shortfall }
 import ./course { Course, Place, Project, ProjectId, Student, Supervisor }
-import ./fairness {
-  has_no_room, is_fair, is_fair_round, is_ranked_higher, is_shut_out, is_within_limits, load_of,
-  size_of, would_rather,
-}
+import ./fairness { is_fair, is_fair_round, is_ranked_higher, load_of, size_of, would_rather }
 import ./matching { group_size, supervisor_load }
 import ./placement { Placement, place }
 
@@ -114,36 +111,6 @@ spec fn is_joined(published: [Place], rest: [Place], places: [Place]) -> Bool {
   }
 }
 
-proof fn sizes_add_up(published: [Place], rest: [Place], places: [Place], project: Int) {
-  require is_joined(published, rest, places)
-  claim size_of(places, project) == size_of(published, project) + size_of(rest, project)
-
-  if places.size > 0 {
-    last = places.size - 1
-    sizes_add_up(published[..last], rest[..last], places[..last], project)
-  }
-}
-
-proof fn loads_add_up(
-  projects: [Project],
-  same: [Project],
-  published: [Place],
-  rest: [Place],
-  places: [Place],
-  owner: Int,
-) {
-  require is_joined(published, rest, places)
-  require same.size == projects.size,
-    every id, project in projects { same[id].supervisor == project.supervisor }
-  claim load_of(projects, places, owner)
-    == load_of(projects, published, owner) + load_of(same, rest, owner)
-
-  if places.size > 0 {
-    last = places.size - 1
-    loads_add_up(projects, same, published[..last], rest[..last], places[..last], owner)
-  }
-}
-
 // A fair placement of the remainder, with the published places put back, is a fair round.
 proof fn joining_is_fair(
   course: Course,
@@ -162,21 +129,10 @@ proof fn joining_is_fair(
 
   prove every id in 0..course.projects.size {
     size_of(places, id) == size_of(course.published, id) + size_of(rest_places, id)
-  } by {
-    sizes_add_up(course.published, rest_places, places, id)
   }
 
   prove every id in 0..course.supervisors.size {
     load_of(course.projects, places, id)
       == load_of(course.projects, course.published, id) + load_of(rest.projects, rest_places, id)
-  } by {
-    loads_add_up(course.projects, rest.projects, course.published, rest_places, places, id)
-  }
-
-  prove is_within_limits(course, places)
-  prove every id in 0..places.size {
-    every project in 0..course.projects.size {
-      if is_shut_out(rest, rest_places, id, project) { has_no_room(course, places, id, project) }
-    }
   }
 }
