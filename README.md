@@ -9,6 +9,8 @@ Build it with `stet build`, which writes tmp/main. The folder example/ holds a s
     tmp/main draw example                     # records the lottery, once all the choices are in
     tmp/main place example                    # prints the groups
     tmp/main place example --letters letters  # also saves a private file for each student
+    tmp/main publish example                  # does what place does, and saves the places
+    tmp/main vacancies example                # prints the seats that are still free
     tmp/main explain example                  # prints everyone's explanation
     tmp/main explain example Di               # prints one
 
@@ -18,6 +20,8 @@ The last of those prints:
     You have a place on Gossip with Liskov, your choice 3.
       Choice 1, Clocks: It was closed, as its group was below the minimum of 2.
       Choice 2, Raft: It is full. Everyone on it was ranked above you.
+
+The printed groups are for the organizer alone. Letters and vacancies are for students.
 
 It exits with 1 for a mistake in the course or an unknown student, and with 2 for a wrong command
 line or a file that can't be read or written. A course of 200 students takes under a tenth of a
@@ -33,6 +37,8 @@ A course is a folder of CSV files in UTF-8.
 | choices.csv | `student,1,2,3`, as wide as you need | A student's projects, best first |
 | rankings.csv | `supervisor,student,rank` | 1 is best, and equal ranks are ties |
 | lottery.csv | `kind,name` | A `student` or a `project`, winners first |
+| published.csv, optional | `student,project` | A place that's kept in later rounds |
+| withdrawn.csv, optional | `student` | A student of choices.csv who has left, and counts as absent |
 
 `draw` writes lottery.csv, or you can write it from a draw of your own. Drawing again only adds new
 names, after the rest.
@@ -47,43 +53,75 @@ The first to close are those that could never reach their minimum, since too few
 or their supervisor's limit is too low. Then come those that have students, and empty ones last.
 Within each kind, the one furthest below its minimum closes, and then the last in the lottery.
 
+## Later rounds
+`publish` takes `--letters` as `place` does, and saves every place in published.csv. If the course or
+the letters fail, nothing is published. You can edit the file, to release a place or to promise one
+that the student chose and that fits. `place` and `explain` show what the next `publish` would give.
+
+A student in published.csv keeps that place and competes for no other. The rest are placed as above, as
+a course of their own, on the places and limits that remain. Every project takes part, even one that
+closed before. One with a published member never closes, and its heading says if it's below its minimum.
+
+A letter gives the usual reason wherever it's true. Otherwise it says `You are keeping your published
+place.` or `It has no room for you, because published places are kept.`
+
+`vacancies` lists the room that `place` would leave. A project's free seats are the fewer of its unfilled
+places and its supervisor's unused limit, and a closed one is listed only if they reach its minimum.
+
+    Liskov can take 2 more:
+      Clocks: 2 free, needs 2 to run
+      Gossip: 1 free
+
 ## What's proved and what's tested
 The proofs cover any course, from the rows of its files to each student's place and reasons. They take
 the CSV reader and the rule for matching names as given, and don't rule out a crash.
 
 Reading and the lottery:
-- A course that's accepted has just the names, numbers, choices and ranks that its rows give. No
-  student, project or supervisor is listed twice.
+- A course that's accepted has just the names, numbers, choices, ranks and published places that its
+  rows give, leaving out the rows of withdrawn students. No student, project or supervisor is in it twice.
 - Students and projects are put in the order of the rows of lottery.csv, and each student keeps their
-  own choices and ranks. That step refuses a course exactly when a name in it hasn't been drawn.
+  own choices, ranks and published place. That step refuses a course exactly when a name in it hasn't
+  been drawn.
 - A draw picks each name that the saved lottery lacks once, and no other. It only changes lottery.csv,
   and the text that it saves begins with all that it held. Writing the new names there, so that they
   read back, is only tested.
 
 Placing:
 - Each student has at most one place, on an open project that they chose, and no project or supervisor
-  is over its limit.
-- A student misses a preferred open project only if it's full, or its supervisor is at their limit,
-  with students who are each ranked higher, or tied and earlier in the recorded lottery.
-- No other placement that keeps those two rules, on the same open projects, gives any student a choice
-  that they missed.
-- Projects close in just the order given above, each while it's below its minimum. One that closes as
-  hopeless couldn't have reached its minimum, whichever others closed. No open project ends up below
-  its minimum, and placing always comes to an end.
+  is over its limit, counting the published places.
+- A student with a published place keeps it, and its project doesn't close.
+- Any other student misses a preferred open project only if it's full, or its supervisor is at their
+  limit, with students who each have a published place, are ranked higher, or are tied and earlier in
+  the recorded lottery.
+- Those other students are placed as a course of their own, on the room that remains. No other fair
+  placement of that course, on the same open projects, gives any of them a choice that they missed.
+- In that course, projects close in just the order given above, each while it's below its minimum. One
+  that closes as hopeless couldn't have reached its minimum, whichever others closed.
+- No open project ends up below its minimum unless it has a published member, and placing always comes
+  to an end.
 
 Explaining:
-- A true reason is found for every missed higher choice, including whether a tie was involved. A letter
-  begins with its student's name and their project, or says that they have none, and ends with a line
-  for each reason. The words of those lines are only tested.
+- A true reason is found for every missed higher choice, including whether a tie was involved.
+  Published places are given as the reason only where none of the usual ones is true.
+- A letter begins with its student's name and their project, or says that they have none, and ends with
+  a line for each reason. The words of those lines are only tested.
 - A letter depends only on its student's name, choices and place, on those projects' names, minimums,
   places, supervisors and limits, and on what stopped each higher choice. That's whether it was closed,
-  whether it's full, and whether the student tied with someone who got the places. Beyond that, it
-  tells nothing of who else applied, how many were ranked or how, or which project closed first. This
-  doesn't cover the printed groups, or the warnings and errors.
+  whether it's full, and whether the student tied with someone who got the places. Where no usual reason
+  is true, it's just that fact and whether the student's own place is published. Beyond that, it tells
+  nothing of who else applied, how many were ranked or how, or which project closed first. This doesn't
+  cover the printed groups, the vacancies, or the warnings and errors.
 
 The commands:
-- They place only the course that was read, in the order of its lottery.csv, and make the groups and
-  letters from that placement. Only a draw and the saving of letters can change a file.
+- They place only the course that was read, in the order of its lottery.csv, and make the groups,
+  letters, vacancies and published places from that placement. Only a draw, publishing and the saving of
+  letters can change a file, and `vacancies` can't.
+- `publish` saves the places only after any letters are saved, and only if published.csv still holds
+  what was read. It prints the groups only after that. The rows that it finds are one for each placed
+  student, with their project, in order of names. Writing them as CSV that reads back is only tested.
+- A project is picked as a vacancy exactly when it could take one more student, or its minimum if it's
+  closed. Its free seats are the most that it and its supervisor could take. Laying them out is only
+  tested.
 - A letter is only handed over to be saved under its own student's file name, which is at most 255
   bytes long. Writing its text into that file is only tested.
 - `explain` with a name prints nothing but that student's letter, or an error. `place` prints nothing
@@ -94,11 +132,15 @@ The commands:
 Only tested:
 - Following the command line, opening a course's files, checking their headers and splitting them into
   rows, accepting every valid course, and the messages for mistakes.
+- That an unknown or repeated name in withdrawn.csv or published.csv is refused, and at which line.
 - Which ways of typing a name count as the same one, and the alphabetical order of names.
 - That the draw is random and even.
 - That the groups are printed and every student's letter is saved or printed, with the right words. A
-  separate model checks the groups and saved letters for courses of 200 and 1,000 students.
+  separate model checks the groups, saved letters, vacancies and published.csv through three rounds of
+  courses of 200 and 1,000 students.
 - That each student's file name is their own, and only the folder's owner can read the letters.
-- That the lottery and the letters are saved whole or not at all, through crashes and runs that overlap.
+- That the lottery, the letters and the published places are each saved whole or not at all, through
+  crashes and runs that overlap.
 
-Checked on every run: that a course's projects, supervisors and ranks all refer to things that exist.
+Checked on every run: that a course's projects, supervisors and ranks all refer to things that exist,
+and that its published places are among their students' choices and within every limit.
