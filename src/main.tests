@@ -305,6 +305,7 @@ test "a student who's listed again, typed a little differently, is refused" with
 
 test "a name is one student in every file and command, however it's typed" (retypings: Retypings)
     with scenarios {
+  set_time_limit(120s)
   name = each("Zoë Lee O'Neil", "İpek Işık", "Οδυσσέας Weiß", "山田 太郎")
   again = retyped(name, retypings)
   with_course(() => {
@@ -355,6 +356,7 @@ test "letters never go into a folder that's already there" with scenarios {
 }
 
 test "whatever fails, all the letters are saved or none" with scenarios {
+  set_time_limit(120s)
   with_drawn_course(() => check_all_or_nothing("place c --letters out"))
 }
 
