@@ -1,14 +1,14 @@
 # Notes
 
 ## Open questions about the spec
-- **Is a withdrawn student's repeated name a mistake?** Their rows are passed over, but a repeated name
-  is a mistake, and the two rules meet here. In rankings.csv and published.csv the rows are passed
-  over, whatever they say. In choices.csv a second row is refused, since it may be a late student of
-  the same name, who would otherwise vanish. lottery.csv refuses any repeated name, even one that has
-  left.
-- **What becomes of the letters if published.csv can't be saved?** They're saved first, so that nothing
-  is published if they fail. If the places then can't be saved, `publish` fails and prints no groups,
-  but the letters stay, and mustn't be sent. The alternative is to delete them.
+- **What if a full project's supervisor is at their limit, but didn't take only students who are ahead
+  of me?** Say Lynch's limit is 2, and Raft's one place goes to Ann, ranked 1. Bo, ranked 2, misses it,
+  while Cy, ranked 3, is on Lynch's Paxos. The ticket would tell Bo `Everyone they took was ranked above
+  you`, which is false and breaks rule 6. It's false too if Cy tied with Bo but is later in the lottery,
+  or if Bo is the one on Paxos. So there Bo still reads `It is full. Everyone on it was …`. The limit
+  isn't what stops Bo, unless Cy's place is published: then one more place on Raft wouldn't help, and the
+  letter doesn't say so. The alternative is a new line, which gives both facts but ends `Everyone on it
+  was …`.
 
 ## Rules that must always hold
 1. I get at most one place, and only on an open project that I chose.
@@ -34,6 +34,8 @@
   of the file, that goes beyond a project's places or a supervisor's limit. These stop `draw` as well.
 - A withdrawn student has no place, letter or count, and isn't drawn. Their choices aren't checked.
   `publish` drops their row, so if they return after that, they compete again with their old turn.
+- A withdrawn student's rows in rankings.csv and published.csv are passed over, whatever they say. A
+  second row for them in choices.csv or lottery.csv is refused.
 - A late name goes last in the lottery. That includes a student whose name is corrected in choices.csv
   but not in lottery.csv.
 - Blank rows and cells among the choices are skipped, so later choices move up. In the other files,
@@ -54,13 +56,19 @@
   accented letter goes with its plain one, whatever the language.
 - An explanation names no other student, and gives no rank, count of applicants or order of closings.
   It may tell a student that they tied with someone who got a place, or that published places were kept.
-- A student isn't ahead of themselves. So one whose published place is with a supervisor is never told
-  that everyone that supervisor took was ranked above them.
+- The line for a full project also says that its supervisor has reached their limit, if they have and
+  everyone they took is ahead of the student, counting published places. It then mentions the lottery if
+  the student tied with anyone on any of that supervisor's projects. A project with no places only says
+  that it offers none.
+- A student isn't ahead of themselves. So one who has a place with a supervisor is never told that
+  everyone that supervisor took was ranked above them.
 - Only the lottery and the published places are saved between runs. `place`, `explain` and `vacancies`
   work out the next round from the files as they are.
 - `publish` writes published.csv afresh, with the names as choices.csv and projects.csv spell them, and
   without any columns that were added. Two runs take turns. If the file is edited during a run, the edit
   is kept and nothing is published.
+- `publish` saves the letters first. If the places then can't be saved, it fails and prints no groups.
+  The letters stay, and mustn't be sent.
 - `vacancies` puts no blank line between supervisors, and gives no warnings.
 - The folder for `--letters` has to be new, and only its owner can read it. Each file is NAME.txt, with
   `%` escapes for what a file's name can't hold. A name that's too long for a file is cut short, and
