@@ -138,14 +138,17 @@ fn wording(reason: Reason, choice: Terms) -> Text {
     :project_full(_) if choice.places == 0 => "It offers no places."
     :project_full(decider) => "It is full. Everyone on it was {standing(decider)}."
     :supervisor_full(_) if choice.limit == 0 => "{choice.supervisor} is taking no students."
-    :supervisor_full(decider) => {
-      limit = choice.limit.with_noun("student", "students")
-      "{choice.supervisor} has reached their limit of {limit} across all their projects. "
-        + "Everyone they took was {standing(decider)}."
-    }
+    :supervisor_full(decider) => limit_reached(choice, decider)
+    :both_full(decider) => "It is full, and {limit_reached(choice, decider)}"
     :own_place_kept => "You are keeping your published place."
     :others_places_kept => "It has no room for you, because published places are kept."
   }
+}
+
+fn limit_reached(choice: Terms, decider: Decider) -> Text {
+  limit = choice.limit.with_noun("student", "students")
+  "{choice.supervisor} has reached their limit of {limit} across all their projects. "
+    + "Everyone they took was {standing(decider)}."
 }
 
 table standing(decider: Decider) -> Str {

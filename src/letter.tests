@@ -19,6 +19,11 @@ test "a limit of 0 isn't blamed on other students" {
     """
 }
 
+test "a project with no places says only that, even if its supervisor's limit is 0" {
+  expect letter_of(course_of([(0, [1])], [(0, 0, 0)], [[0]]), 0)
+    .ends_with("  Choice 1, project0: It offers no places.\n")
+}
+
 test "a letter has a line for each higher choice, and names no other student" (seed: u32) {
   course = each(random_course(seed, 12, 6), random_later_round(seed, 12, 6))
   placement = place_round(course)

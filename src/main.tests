@@ -238,7 +238,7 @@ const letters: List<(Text, Text)> = [
     "Bo",
     """
       You have a place on Gossip with Liskov, your choice 2.
-        Choice 1, Raft: It is full. Everyone on it was ranked above you, or tied with you and ahead in the lottery.
+        Choice 1, Raft: It is full, and Lynch has reached their limit of 2 students across all their projects. Everyone they took was ranked above you, or tied with you and ahead in the lottery.
 
       """,
   ),
@@ -248,7 +248,7 @@ const letters: List<(Text, Text)> = [
     """
       You have a place on Gossip with Liskov, your choice 3.
         Choice 1, Clocks: It was closed, as its group was below the minimum of 2.
-        Choice 2, Raft: It is full. Everyone on it was ranked above you.
+        Choice 2, Raft: It is full, and Lynch has reached their limit of 2 students across all their projects. Everyone they took was ranked above you.
 
       """,
   ),
@@ -257,7 +257,7 @@ const letters: List<(Text, Text)> = [
     """
       You have no place on any project that you chose.
         Choice 1, Paxos: Lynch has reached their limit of 2 students across all their projects. Everyone they took was ranked above you.
-        Choice 2, Raft: It is full. Everyone on it was ranked above you.
+        Choice 2, Raft: It is full, and Lynch has reached their limit of 2 students across all their projects. Everyone they took was ranked above you.
 
       """,
   ),
@@ -275,6 +275,101 @@ test "explanations are printed for one student or for all" with scenarios {
     expect run_command("explain c Flo") == refusal(1, `there's no student called "Flo"`)
     expect run_command("explain c ''") == refusal(1, `there's no student called ""`)
   })
+}
+
+test "a full project's line leaves out a supervisor who still has room" with scenarios {
+  with_drawn_course(() => {
+    write_file("c/supervisors.csv", "supervisor,limit\nLynch,5\nLiskov,4\n")
+    expect run_command("explain c Di").stdout == """
+      Private: for Di
+      You have a place on Gossip with Liskov, your choice 3.
+        Choice 1, Clocks: It was closed, as its group was below the minimum of 2.
+        Choice 2, Raft: It is full. Everyone on it was ranked above you.
+
+      """
+    expect run_command("explain c Bo").stdout.ends_with(
+      "Raft: It is full. Everyone on it was ranked above you, or tied with you and ahead in the lottery.\n"
+    )
+  })
+}
+
+// Replaces the course with one where Lynch is the only supervisor. The rows come without headers.
+fn with_lynch_alone(limit: Int, project_rows: Str, choice_rows: Str, ranks: [Str], scene: fn()) {
+  with_course(() => {
+    write_file("c/supervisors.csv", "supervisor,limit\nLynch,{limit}\n")
+    write_file("c/projects.csv", "project,supervisor,minimum,places\n{project_rows}")
+    write_file("c/choices.csv", "student,1,2\n{choice_rows}")
+    write_file(
+      "c/rankings.csv",
+      "supervisor,student,rank\n" + ranks.map(rank => "Lynch,{rank}\n").join(""),
+    )
+    record_lottery(["Di", "Cy", "Bo", "Ann", "Flo"])
+    scene()
+  })
+}
+
+test "a line that gives both limits mentions a tie on any of the supervisor's projects"
+    with scenarios {
+  chosen = "Ann,Raft\nBo,Raft,Paxos\nCy,Paxos\nDi,Raft\n"
+  with_lynch_alone(
+    2,
+    "Raft,Lynch,1,1\nPaxos,Lynch,1,2\n",
+    chosen,
+    ["Ann,1", "Bo,2", "Cy,2", "Di,3"],
+    () => {
+      expect run_command("explain c").stdout == """
+        Private: for Ann
+        You have a place on Raft with Lynch, your choice 1.
+
+        Private: for Bo
+        You have no place on any project that you chose.
+          Choice 1, Raft: It is full, and Lynch has reached their limit of 2 students across all their projects. Everyone they took was ranked above you, or tied with you and ahead in the lottery.
+          Choice 2, Paxos: Lynch has reached their limit of 2 students across all their projects. Everyone they took was ranked above you, or tied with you and ahead in the lottery.
+
+        Private: for Cy
+        You have a place on Paxos with Lynch, your choice 1.
+
+        Private: for Di
+        You have no place on any project that you chose.
+          Choice 1, Raft: It is full, and Lynch has reached their limit of 2 students across all their projects. Everyone they took was ranked above you.
+
+        """
+    },
+  )
+}
+
+test "a limit of 1 student is given with a full project, but not with one of no places"
+    with scenarios {
+  chosen = "Ann,Raft\nBo,Paxos,Raft\n"
+  with_lynch_alone(1, "Raft,Lynch,1,1\nPaxos,Lynch,0,0\n", chosen, ["Ann,1", "Bo,2"], () => {
+    expect run_command("explain c Bo").stdout == """
+      Private: for Bo
+      You have no place on any project that you chose.
+        Choice 1, Paxos: It offers no places.
+        Choice 2, Raft: It is full, and Lynch has reached their limit of 1 student across all their projects. Everyone they took was ranked above you.
+
+      """
+  })
+}
+
+test "published places count toward the limit that's given with a full project" with scenarios {
+  chosen = "Ann,Raft\nBo,Raft\nCy,Paxos\nFlo,Raft,Paxos\n"
+  with_lynch_alone(
+    3,
+    "Raft,Lynch,1,2\nPaxos,Lynch,1,2\n",
+    chosen,
+    ["Ann,1", "Bo,2", "Cy,3", "Flo,4"],
+    () => {
+      write_file("c/published.csv", "student,project\nAnn,Raft\nCy,Paxos\n")
+      expect run_command("explain c Flo").stdout == """
+        Private: for Flo
+        You have no place on any project that you chose.
+          Choice 1, Raft: It is full, and Lynch has reached their limit of 3 students across all their projects. Everyone they took was ranked above you.
+          Choice 2, Paxos: Lynch has reached their limit of 3 students across all their projects. Everyone they took was ranked above you.
+
+        """
+    },
+  )
 }
 
 test "a student is found however their accent was typed" with scenarios {

@@ -1,7 +1,7 @@
 // What a student's letter may depend on. None of this runs, and it shares no code with the letter,
 // so a fact that's added to a letter isn't allowed here by accident.
 import ./course { Course, ProjectId, StudentId }
-import ./fairness { is_shut_out, is_under, size_of, would_rather }
+import ./fairness { is_shut_out, is_supervisor_taken, is_under, size_of, would_rather }
 import ./placement { Placement }
 
 // The project's name and size, and its supervisor's name and limit. No student has a say in these.
@@ -11,13 +11,14 @@ spec fn terms_of(course: Course, id: ProjectId) -> (Text, Size, Size, Text, Size
   (project.name, project.minimum, project.places, supervisor.name, supervisor.limit)
 }
 
-// `has_tie` is whether the student has the same rank as anyone who got the places. If the places
-// didn't all go to students who are ahead, all that counts is whether the student's own is
-// published.
+// `has_tie` is whether the student has the same rank as anyone who got the places: the project's if
+// it's just `full`, and otherwise all of its supervisor's. If the places didn't all go to students
+// who are ahead, all that counts is whether the student's own is published.
 spec type Obstacle =
   | closed
   | published(is_own: Bool)
   | full(has_tie: Bool)
+  | full_at_limit(has_tie: Bool)
   | has_room(has_tie: Bool)
 
 spec fn obstacle(
@@ -28,16 +29,21 @@ spec fn obstacle(
 ) -> Obstacle {
   project = course.projects[choice]
   ranks = course.supervisors[project.supervisor].ranks
+  has_tie_on_any_project = any other, place in placement.places {
+    is_under(course.projects, place, project.supervisor) and ranks[other] == ranks[id]
+  }
+
   if placement.closed.has(choice) {
     :closed
   } else if not is_shut_out(course, placement.places, id, choice) {
     :published(course.published[id] is not none)
-  } else if size_of(placement.places, choice) == project.places {
-    :full(any other, place in placement.places { place == choice and ranks[other] == ranks[id] })
+  } else if size_of(placement.places, choice) != project.places {
+    :has_room(has_tie_on_any_project)
+  } else if project.places > 0
+      and is_supervisor_taken(course, placement.places, id, project.supervisor) {
+    :full_at_limit(has_tie_on_any_project)
   } else {
-    :has_room(any other, place in placement.places {
-      is_under(course.projects, place, project.supervisor) and ranks[other] == ranks[id]
-    })
+    :full(any other, place in placement.places { place == choice and ranks[other] == ranks[id] })
   }
 }
 

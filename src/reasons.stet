@@ -2,7 +2,7 @@
 import ./course { Course, Place, Project, ProjectId, StudentId, Supervisor }
 import ./fairness {
   comes_before, has_no_room, is_fair_round, is_project_taken, is_ranked_higher, is_shut_out,
-  is_supervisor_taken, is_under, would_rather,
+  is_supervisor_taken, is_under, size_of, would_rather,
 }
 import ./matching { group_size, is_supervised_by, supervisor_load }
 import ./placement { Placement }
@@ -15,6 +15,7 @@ pub type Reason =
   | closed
   | project_full(Decider)
   | supervisor_full(Decider)
+  | both_full(Decider)
   | own_place_kept
   | others_places_kept
 
@@ -69,14 +70,20 @@ fn ordinary_reason(
   places = placement.places
   owner = projects[choice].supervisor
   supervisor = supervisors[owner]
-  if group_size(places, choice) == projects[choice].places {
-    :project_full(try decider(supervisor, places, id, place => place == choice))
-  } else if supervisor_load(projects, places, owner) == supervisor.limit {
-    :supervisor_full(
-      try decider(supervisor, places, id, place => is_supervised_by(projects, place, owner))
-    )
+
+  // The limit only explains a miss if everyone whom the supervisor took is ahead of the student.
+  limit_decider = if supervisor_load(projects, places, owner) == supervisor.limit {
+    decider(supervisor, places, id, place => is_supervised_by(projects, place, owner))
   } else {
     none
+  }
+
+  if group_size(places, choice) != projects[choice].places {
+    :supervisor_full(try limit_decider)
+  } else if projects[choice].places > 0 and limit_decider is some(found) {
+    :both_full(found)
+  } else {
+    :project_full(try decider(supervisor, places, id, place => place == choice))
   }
 }
 
@@ -119,13 +126,16 @@ pub spec fn is_true(
   match reason {
     :closed => placement.closed.has(choice)
     :project_full(decider) => is_project_taken(course, places, id, choice)
+      and (course.projects[choice].places == 0
+        or not is_supervisor_taken(course, places, id, owner))
       and (decider is :rank) == every other, place in places {
         if place is some(held) and held == choice { is_ranked_higher(supervisor, other, id) }
       }
-    :supervisor_full(decider) => is_supervisor_taken(course, places, id, owner)
-      and (decider is :rank) == every other, place in places {
-        if is_under(course.projects, place, owner) { is_ranked_higher(supervisor, other, id) }
-      }
+    :supervisor_full(decider) => size_of(places, choice) < course.projects[choice].places
+      and is_limit_decided_by(course, places, id, owner, decider)
+    :both_full(decider) => course.projects[choice].places > 0
+      and is_project_taken(course, places, id, choice)
+      and is_limit_decided_by(course, places, id, owner, decider)
     :own_place_kept => course.published[id] is not none
       and places[id] == course.published[id]
       and has_no_ordinary_reason(course, placement, id, choice)
@@ -133,6 +143,21 @@ pub spec fn is_true(
       and has_no_room(course, places, id, choice)
       and has_no_ordinary_reason(course, placement, id, choice)
   }
+}
+
+spec fn is_limit_decided_by(
+  course: Course,
+  places: [Place],
+  id: Int,
+  owner: Int,
+  decider: Decider,
+) -> Bool {
+  is_supervisor_taken(course, places, id, owner)
+    and (decider is :rank) == every other, place in places {
+      if is_under(course.projects, place, owner) {
+        is_ranked_higher(course.supervisors[owner], other, id)
+      }
+    }
 }
 
 spec fn has_no_ordinary_reason(course: Course, placement: Placement, id: Int, choice: Int) -> Bool {

@@ -152,12 +152,15 @@ class Course:
         owner = self.owner[project]
         taken = [s for p in groups if self.owner[p] == owner for s in groups[p]]
         standing = lambda s: (self.rank(project, s), self.turn[s])
-        for winners, room, start in [
-            (groups[project], self.places[project], "It is full. Everyone on it"),
-            (taken, self.limit[owner], f"{owner} has reached their limit of {len(taken)} students "
-             "across all their projects. Everyone they took"),
+        is_full, is_at_limit = len(groups[project]) == self.places[project], len(taken) == self.limit[owner]
+        reached = (f"{owner} has reached their limit of {len(taken)} students "
+                   "across all their projects. Everyone they took")
+        for applies, winners, start in [
+            (is_full and is_at_limit, taken, f"It is full, and {reached}"),
+            (is_full, groups[project], "It is full. Everyone on it"),
+            (is_at_limit, taken, reached),
         ]:
-            if len(winners) < room or any(standing(s) >= standing(student) for s in winners):
+            if not applies or any(standing(s) >= standing(student) for s in winners):
                 continue
             if all(self.rank(project, s) < self.rank(project, student) for s in winners):
                 return f"{start} was ranked above you."
