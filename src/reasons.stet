@@ -31,6 +31,18 @@ pub fn reasons(course: Course, placement: Placement, id: StudentId) -> List<Reas
 
   claim every at, reason in result { is_true(course, placement, id, student.choices[at], reason) }
 
+  // The harm to avoid: a student reads that everyone a supervisor took was ahead of them, and then
+  // finds that it includes themselves, or someone ranked below them.
+  claim every at, reason in result {
+    every other, place in placement.places {
+      owner = course.projects[student.choices[at]].supervisor
+      if (reason is :both_full(_) | :supervisor_full(_))
+          and is_under(course.projects, place, owner) {
+        other != id and not is_ranked_higher(course.supervisors[owner], id, other)
+      }
+    }
+  }
+
   is_published = course.published[id] is not none
   own_reasons(
     course.supervisors,
