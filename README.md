@@ -19,7 +19,10 @@ The last of those prints:
     Private: for Di
     You have a place on Gossip with Liskov, your choice 3.
       Choice 1, Clocks: It was closed, as its group was below the minimum of 2.
-      Choice 2, Raft: It is full. Everyone on it was ranked above you.
+      Choice 2, Raft: It is full, and Lynch has reached their limit of 2 students across all their projects. Everyone they took was ranked above you.
+
+If Lynch still had room, or had taken anyone who isn't ahead of Di, that line would be `It is full.
+Everyone on it was ranked above you.`
 
 The printed groups are for the organizer alone. Letters and vacancies are for students.
 
@@ -103,12 +106,17 @@ Placing:
 Explaining:
 - A true reason is found for every missed higher choice, including whether a tie was involved.
   Published places are given as the reason only where none of the usual ones is true.
+- A full project's reason includes its supervisor's limit exactly when the project has places, and the
+  supervisor has reached that limit with students who are all ahead of this one. So a limit is never
+  given as a reason if that supervisor took the student, or anyone ranked below them.
 - A letter begins with its student's name and their project, or says that they have none, and ends with
   a line for each reason. The words of those lines are only tested.
 - A letter depends only on its student's name, choices and place, on those projects' names, minimums,
   places, supervisors and limits, and on what stopped each higher choice. That's whether it was closed,
-  whether it's full, and whether the student tied with someone who got the places. Where no usual reason
-  is true, it's just that fact and whether the student's own place is published. Beyond that, it tells
+  whether it's full, whether a full one that has places also has a supervisor who reached their limit
+  with students who are all ahead, and whether the student tied with someone who got the places. Where
+  the limit is given, those are the places on all that supervisor's projects. Where no usual reason is
+  true, it's just that fact and whether the student's own place is published. Beyond that, it tells
   nothing of who else applied, how many were ranked or how, or which project closed first. This doesn't
   cover the printed groups, the vacancies, or the warnings and errors.
 
