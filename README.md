@@ -76,30 +76,33 @@ places and its supervisor's unused limit, and a closed one is listed only if the
       Gossip: 1 free
 
 ## What's proved and what's tested
-The proofs cover any course, from the rows of its files to each student's place and reasons. They take
-the CSV reader and the rule for matching names as given, and don't rule out a crash.
+The proofs cover any course, from the rows of its files to each student's place and reasons. They have
+three gaps in common:
+- Which spellings count as one name is only tested. If two spellings of a student's name don't match,
+  every rule below takes them for two students.
+- Reading and writing CSV is only tested. So it isn't proved that the next run reads back the lottery and
+  the published places as they were meant.
+- They don't rule out a crash.
 
 Reading and the lottery:
 - A course that's accepted has just the names, numbers, choices, ranks and published places that its
   rows give, leaving out the rows of withdrawn students. No student, project or supervisor is in it twice.
 - Students and projects are put in the order of the rows of lottery.csv, and each student keeps their
-  own choices, ranks and published place. That step refuses a course exactly when a name in it hasn't
-  been drawn.
+  own choices, ranks and published place. Nobody is placed until every student and project is drawn.
 - A draw picks each name that the saved lottery lacks once, and no other. It only changes lottery.csv,
-  and the text that it saves begins with all that it held. Writing the new names there, so that they
-  read back, is only tested.
+  and only by adding to its end.
 
 Placing:
 - Each student has at most one place, on an open project that they chose, and no project or supervisor
   is over its limit, counting the published places.
 - A student with a published place keeps it, and its project doesn't close.
-- Any other student misses a preferred open project only if it's full, or its supervisor is at their
-  limit, with students who each have a published place, are ranked higher, or are tied and earlier in
-  the recorded lottery.
-- Those other students are placed as a course of their own, on the room that remains. No other fair
-  placement of that course, on the same open projects, gives any of them a choice that they missed.
-- In that course, projects close in just the order given above, each while it's below its minimum. One
-  that closes as hopeless couldn't have reached its minimum, whichever others closed.
+- Any other student misses a preferred open project only if it's full or its supervisor is at their
+  limit. Everyone who has those places has a published one or is *ahead* of the student: ranked higher,
+  or tied and earlier in the lottery.
+- Students without a published place are placed as a course of their own, on the room that remains. No
+  other placement that follows these rules, on the same open projects, gives any of them a better choice.
+- Projects close in just the order given above, each while it's below its minimum. Those that close
+  first, for too few applicants or too low a limit, couldn't have run in that round whichever others closed.
 - No open project ends up below its minimum unless it has a published member, and placing always comes
   to an end.
 
@@ -109,39 +112,42 @@ Explaining:
 - A full project's reason includes its supervisor's limit exactly when the project has places, and the
   supervisor has reached that limit with students who are all ahead of this one. So a limit is never
   given as a reason if that supervisor took the student, or anyone ranked below them.
-- A letter begins with its student's name and their project, or says that they have none, and ends with
-  a line for each reason. The words of those lines are only tested.
-- A letter depends only on its student's name, choices and place, on those projects' names, minimums,
-  places, supervisors and limits, and on what stopped each higher choice. That's whether it was closed,
-  whether it's full, whether a full one that has places also has a supervisor who reached their limit
-  with students who are all ahead, and whether the student tied with someone who got the places. Where
-  the limit is given, those are the places on all that supervisor's projects. Where no usual reason is
-  true, it's just that fact and whether the student's own place is published. Beyond that, it tells
-  nothing of who else applied, how many were ranked or how, or which project closed first. This doesn't
-  cover the printed groups, the vacancies, or the warnings and errors.
+- A letter begins with its student's name and their project, or says that they have none. The reasons
+  come last, in order. Turning each one into words, with the right names and numbers, is only tested.
+- A letter depends on nothing but the facts below, though a student may infer something from them, such
+  as that few others wanted a closed project. This doesn't cover the printed groups, the vacancies, or the
+  warnings and errors.
+  - The student's own name, choices and place.
+  - The name, minimum, places, supervisor and supervisor's limit of each project that they chose.
+  - Which reason applies to each higher choice: closed, full, supervisor at their limit, both of those,
+    the student's own published place, or other students' published places.
+  - Whether they tied with someone who got the places. Where the reason includes the supervisor's limit,
+    that means the places on all that supervisor's projects.
 
 The commands:
 - They place only the course that was read, in the order of its lottery.csv, and make the groups,
-  letters, vacancies and published places from that placement. Only a draw, publishing and the saving of
-  letters can change a file, and `vacancies` can't.
+  letters, vacancies and published places from that placement.
+- Only drawing, publishing and saving letters can change a file. `vacancies` does none of those, but the
+  same isn't proved of `explain`, or of `place` without `--letters`.
 - `publish` saves the places only after any letters are saved, and only if published.csv still holds
-  what was read. It prints the groups only after that. The rows that it finds are one for each placed
-  student, with their project, in order of names. Writing them as CSV that reads back is only tested.
-- A project is picked as a vacancy exactly when it could take one more student, or its minimum if it's
-  closed. Its free seats are the most that it and its supervisor could take. Laying them out is only
-  tested.
-- A letter is only handed over to be saved under its own student's file name, which is at most 255
-  bytes long. Writing its text into that file is only tested.
+  what was read. It prints the groups only after that.
+- The rows for published.csv are one for each placed student, with their project, in order of names.
+- A project counts as a vacancy exactly when it could take one more student, or its minimum if it's
+  closed. Its free seats are the most that it and its supervisor could take. Listing the vacancies is
+  only tested.
+- A letter is only saved under its own student's file name, which is at most 255 bytes long. Writing its
+  text into that file is only tested.
 - `explain` with a name prints nothing but that student's letter, or an error. `place` prints nothing
   on standard output but the report of the groups.
 - The names found for a group are exactly its members', sorted by name alone. Laying them out under the
   right heading is only tested.
 
 Only tested:
-- Following the command line, opening a course's files, checking their headers and splitting them into
-  rows, accepting every valid course, and the messages for mistakes.
-- That an unknown or repeated name in withdrawn.csv or published.csv is refused, and at which line.
-- Which ways of typing a name count as the same one, and the alphabetical order of names.
+- Following the command line, opening a course's files, checking their headers, accepting every valid
+  course, and the messages for mistakes.
+- That an unknown or repeated name in rankings.csv, withdrawn.csv or published.csv is refused, and not
+  passed over. The same goes for a name that's in lottery.csv twice, and a project that's chosen twice.
+- The alphabetical order of names.
 - That the draw is random and even.
 - That the groups are printed and every student's letter is saved or printed, with the right words. A
   separate model checks the groups, saved letters, vacancies and published.csv through three rounds of
