@@ -387,6 +387,7 @@ test "a student who's listed again, typed a little differently, is refused" with
     ("Flo Lee", "Flo\u{a0}Lee"),
     ("Flo", "Flo\u{200b}"),
     ("Flo O'Neil", "Flo O’Neil"),
+    ("Anne-Marie", "Anne–Marie"),
     ("Işık", "IŞIK"),
     ("İpek", "ipek"),
   )
@@ -395,6 +396,45 @@ test "a student who's listed again, typed a little differently, is refused" with
     write_file("c/choices.csv", "{choices}{name},Raft\n{again},Gossip\n")
     expect run_command("draw c")
       == refusal(1, "choices.csv:8: the student \"{again}\" is listed twice")
+  })
+}
+
+test "a student who types their apostrophe in two ways isn't published twice" with scenarios {
+  chosen = "O'Brien,Raft\nO‘Brien,Paxos\nAnn,Paxos\n"
+  ranks = ["O'Brien,1", "O‘Brien,1", "Ann,2"]
+  with_lynch_alone(2, "Raft,Lynch,1,1\nPaxos,Lynch,1,1\n", chosen, ranks, () => {
+    record_lottery(["O'Brien", "O‘Brien", "Ann"])
+    expect run_command("publish c")
+      == refusal(1, `choices.csv:3: the student "O‘Brien" is listed twice`)
+    expect read_file("c/published.csv") is none
+  })
+}
+
+test "a student keeps their rank and turn, whichever apostrophe or hyphen a file has"
+    with scenarios {
+  offered = "Two-Phase,Lynch,1,1\nRaft,Lynch,0,2\n"
+  chosen = "Anne-Marie O'Brien,Two-Phase,Raft\nBo,Two—Phase,Raft\n"
+  with_lynch_alone(3, offered, chosen, ["Anne‑Marie O`Brien,1", "Bo,1"], () => {
+    write_file(
+      "c/lottery.csv",
+      "kind,name\nstudent,Anne–Marie O´Brien\nstudent,Bo\nproject,Two−Phase\nproject,Raft\n",
+    )
+    expect run_command(`explain c "Anne‐Marie OʼBrien"`) == CommandResult {
+      stdout: "Private: for Anne-Marie O'Brien\nYou have a place on Two-Phase with Lynch, your choice 1.\n",
+    }
+  })
+}
+
+test "a saved file that has two spellings of one name is refused" with scenarios {
+  with_lynch_alone(2, "Raft,Lynch,0,2\n", "O'Brien,Raft\n", ["O'Brien,1"], () => {
+    record_lottery(["O'Brien", "O‘Brien"])
+    expect run_command(each("draw c", "publish c"))
+      == refusal(1, `lottery.csv:7: the student "O‘Brien" is listed twice`)
+
+    record_lottery(["O'Brien"])
+    write_file("c/published.csv", "student,project\nO'Brien,Raft\nO‘Brien,Raft\n")
+    expect run_command("publish c")
+      == refusal(1, `published.csv:3: the student "O‘Brien" is listed twice`)
   })
 }
 
