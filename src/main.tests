@@ -441,7 +441,7 @@ test "a saved file that has two spellings of one name is refused" with scenarios
 test "a name is one student in every file and command, however it's typed" (retypings: Retypings)
     with scenarios {
   set_time_limit(120s)
-  name = each("Zoë Lee O'Neil", "İpek Işık", "Οδυσσέας Weiß", "山田 太郎")
+  name = each("Zoë-Ann Lee O'Neil", "İpek Işık", "Οδυσσέας Weiß", "山田 太郎")
   again = retyped(name, retypings)
   with_course(() => {
     write_file("c/choices.csv", "{choices}{name},Raft\n")

@@ -1,11 +1,36 @@
 // Ways to type a name differently that leave a reader in no doubt that it's the same one.
 import unicode
 
+// These are written out from the requirements, and not taken from the code that they test.
+pub const apostrophes: List<Text> = [
+  "\u{27}",
+  "\u{60}",
+  "\u{b4}",
+  "\u{2bb}",
+  "\u{2bc}",
+  "\u{2018}",
+  "\u{2019}",
+  "\u{201b}",
+  "\u{2032}",
+]
+
+pub const hyphens: List<Text> = [
+  "\u{2d}",
+  "\u{2010}",
+  "\u{2011}",
+  "\u{2012}",
+  "\u{2013}",
+  "\u{2014}",
+  "\u{2015}",
+  "\u{2212}",
+]
+
 pub type Retyping =
   | upper_case
   | separate_accents
   | full_width
-  | curly_apostrophe
+  | other_apostrophe(pick: u8)
+  | other_hyphen(pick: u8)
   | double_spaces
   | other_spaces(pick: u8)
   | invisible_char(at: u8, pick: u16)
@@ -23,7 +48,8 @@ fn Retyping.apply(self, name: Str) -> Text {
     :upper_case => unicode.upper(name)
     :separate_accents => unicode.nfd(name)
     :full_width => name.replace("e", "ｅ").replace("L", "Ｌ")
-    :curly_apostrophe => name.replace("'", "’")
+    :other_apostrophe(pick) => name.replace("'", apostrophes[Int(pick) % apostrophes.size])
+    :other_hyphen(pick) => name.replace("-", hyphens[Int(pick) % hyphens.size])
     :double_spaces => name.replace(" ", "  ")
     :other_spaces(pick) => name.replace(" ", "{char_with("White_Space", pick)}")
     :invisible_char(at, pick) => {
