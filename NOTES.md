@@ -1,6 +1,10 @@
 # Notes
 
 ## Open questions about the spec
+- **Should `van 't Hoff` and `van't Hoff` be one name?** They are. Unicode takes `´` for a space with an
+  accent on it, so `van ´t Hoff` has always matched `van´t Hoff`. Spellings that matched must still match,
+  and `´` is the same as `'`, so a space before any apostrophe is ignored. To keep that space, the first
+  pair would have to stop matching.
 - **What if a full project's supervisor is at their limit, but didn't take only students who are ahead
   of me?** Say Lynch's limit is 2, and Raft's one place goes to Ann, ranked 1. Bo, ranked 2, misses it,
   while Cy, ranked 3, is on Lynch's Paxos. The ticket would tell Bo `Everyone they took was ranked above
@@ -22,12 +26,14 @@
 6. I'm told a true reason for every higher choice that I missed.
 7. My explanation never reveals another student's choices.
 8. The program never loses or changes my published place, unless I've withdrawn.
+9. Nobody gets two places by typing an apostrophe or a hyphen differently.
 
 ## Other rules that a user would notice
 - Names match whatever their case, their kind or number of spaces, their invisible characters, their
-  letters' width, and whichever way an accent or an apostrophe was typed. Turkish ı and İ count as i.
-  Other accents matter, and so does the alphabet. Two students with the same name need something to
-  tell them apart, such as a student number. A name can't hold a control character.
+  letters' width, and whichever way an accent was typed. Turkish ı and İ count as i. Other accents
+  matter, and so does the alphabet. Two students with the same name need something to tell them apart,
+  such as a student number. A name can't hold a control character.
+- A file that repeats a name is refused even if the program wrote it.
 - An unknown or repeated name stops the run at the first such mistake, with its file and line. The
   exception is a name in lottery.csv that has left the course, which is passed over.
 - A published place that its student doesn't list is a mistake too, and so is the first, from the top

@@ -46,6 +46,13 @@ A course is a folder of CSV files in UTF-8.
 `draw` writes lottery.csv, or you can write it from a draw of your own. Drawing again only adds new
 names, after the rest.
 
+In a name, whether it's in a file or on the command line:
+- These are one apostrophe: U+0027, U+0060, U+00B4, U+02BB, U+02BC, U+2018, U+2019, U+201B and U+2032.
+  A space before one is ignored.
+- These are one hyphen: U+002D, U+2010 to U+2015, and U+2212.
+- Other look-alikes, such as `Ș` and `Ş`, stay different. A student who's listed with both counts as two,
+  and can get two places.
+
 ## How students are placed
 Students apply in the order of their choices. When a project or a supervisor is over its limit, the
 student whom that supervisor ranked lowest is displaced, and applies to their next choice. Once nobody
