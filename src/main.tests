@@ -1,7 +1,8 @@
 // These tests run the real main on a simulated machine.
+import file_details
 import server/scenarios {
-  CommandResult, check_all_or_nothing, check_concurrent, read_file, read_file_bytes, run_command,
-  write_file,
+  CommandResult, check_all_or_nothing, check_concurrent, main_host, remove_file, read_file,
+  read_file_bytes, run_command, write_file,
 }
 import ./retyping { Retypings, retyped }
 
@@ -518,6 +519,24 @@ test "an optional file that can't be read isn't taken to be missing" with scenar
     write_file(path, concat(["student\nZo", [0xeb], "\n"]))
     expect run_command(each("place c", "publish c"))
       == refusal(2, "\"{path}\": it isn't UTF-8 text")
+  })
+}
+
+fn make_link(at: Path, target: Path) {
+  main_host().edit_disk(disk => {
+    with Fs, Disk, FileInfo, FileControl = edit disk { file_details.make_symlink(target, at) }
+  })
+}
+
+test "a withdrawn student isn't published when the link to withdrawn.csv breaks" with scenarios {
+  with_drawn_course(() => {
+    write_file("c/left.csv", "student\nAnn\n")
+    make_link("c/withdrawn.csv", "left.csv")
+    expect run_command("place c").stdout.contains("Raft (Lynch): 2 of 2 places\n  Bo\n  Cy\n")
+
+    remove_file("c/left.csv")
+    expect run_command("publish c") == refusal(2, `"c/withdrawn.csv": no such file or folder`)
+    expect read_file("c/published.csv") is none
   })
 }
 
