@@ -64,6 +64,9 @@ claim before vacancies_report(course, placement) {
   last place_round(placed) returned outcome and placed == course and outcome == placement
 }
 
+// Nothing is placed, and so nothing is published, once a file couldn't be read.
+claim before place_round(_) { io.read_text never failed }
+
 // Only a draw, publishing and the saving of letters can change a file.
 claim never uses files except [files.read, draw, publish, save_letters]
 
@@ -74,6 +77,15 @@ fn read_optional(path: Path) -> Text? {
 }
 
 fn read_files(folder: Path) -> CourseFiles {
+  // A file only counts as absent if nothing at all has its name, not even a link.
+  claim if succeeds and result.withdrawn is none {
+    any io.exists(path) returned is_there { path == path_of(folder, :withdrawn) and not is_there }
+  }
+
+  claim if succeeds and result.published is none {
+    any io.exists(path) returned is_there { path == path_of(folder, :published) and not is_there }
+  }
+
   CourseFiles {
     supervisors: io.read_text(path_of(folder, :supervisors)),
     projects: io.read_text(path_of(folder, :projects)),

@@ -550,6 +550,54 @@ fn with_published_course(scene: fn()) {
   })
 }
 
+// Runs a test's commands on a course that has every file, once this one has become c/moved.csv.
+fn with_file_moved(sheet: Sheet, scene: fn()) {
+  with_published_course(() => {
+    write_file("c/withdrawn.csv", "student\nAnn\n")
+    path = "c/{sheet.file_name()}"
+    write_file("c/moved.csv", read_file(path) else panic("the course has no such file"))
+    remove_file(path)
+    scene()
+  })
+}
+
+fn all_files() -> Map<Text, List<u8>> { main_host().edit_disk(disk => disk.files) }
+
+test "any file that's there but can't be read stops every command, and nothing is saved"
+    with scenarios {
+  set_time_limit(120s)
+  sheet = each(Sheet.all)
+  target: Path = each("gone.csv", "gone/moved.csv", "../gone.csv", "broken", "loop", ".")
+  with_file_moved(sheet, () => {
+    make_link("c/broken", "gone.csv")
+    make_link("c/loop", "loop")
+    make_link(path_of("c", sheet), target)
+    files = all_files()
+    for command in [
+      "draw c",
+      "place c --letters out",
+      "publish c --letters out",
+      "explain c",
+      "explain c Bo",
+      "vacancies c",
+    ] {
+      result = run_command(command)
+      expect result.exit_code == 2 and result.stdout == ""
+      expect result.stderr.contains("placement: \"c/{sheet.file_name()}\": ")
+      expect all_files() == files
+    }
+  })
+}
+
+test "a link that works is read as its file would be" with scenarios {
+  sheet = each(Sheet.all)
+  with_file_moved(sheet, () => {
+    make_link(path_of("c", sheet), "moved.csv")
+    expect run_command("explain c Bo").stdout
+      .ends_with("Raft: You are keeping your published place.\n")
+  })
+}
+
 // Flo arrives late, and Lynch ranks her as high as anyone.
 fn add_flo() {
   write_file("c/choices.csv", "{choices}Flo,Raft,Paxos,Gossip\n")
