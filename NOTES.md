@@ -27,6 +27,7 @@
 7. My explanation never reveals another student's choices.
 8. The program never loses or changes my published place, unless I've withdrawn.
 9. Nobody gets two places by typing an apostrophe or a hyphen differently.
+10. Nothing is placed or published from a course with a file that can't be read.
 
 ## Other rules that a user would notice
 - Names match whatever their case, their kind or number of spaces, their invisible characters, their

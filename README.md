@@ -27,8 +27,9 @@ Everyone on it was ranked above you.`
 The printed groups are for the organizer alone. Letters and vacancies are for students.
 
 It exits with 1 for a mistake in the course or an unknown student, and with 2 for a wrong command
-line or a file that can't be read or written. A course of 200 students takes under a tenth of a
-second, one of 1,000 about a second, and one of 4,000 nearly a minute.
+line or a file that can't be read or written. A link to nothing is a file that can't be read, even if
+the file is optional. A course of 200 students takes under a tenth of a second, one of 1,000 about a
+second, and one of 4,000 nearly a minute.
 
 ## A course
 A course is a folder of CSV files in UTF-8.
@@ -134,6 +135,8 @@ Explaining:
 The commands:
 - They place only the course that was read, in the order of its lottery.csv, and make the groups,
   letters, vacancies and published places from that placement.
+- Nobody is placed once the reading of a file has failed. withdrawn.csv and published.csv only count as
+  absent if nothing has their name, not even a link.
 - Only drawing, publishing and saving letters can change a file. `vacancies` does none of those, but the
   same isn't proved of `explain`, or of `place` without `--letters`.
 - `publish` saves the places only after any letters are saved, and only if published.csv still holds

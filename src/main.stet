@@ -72,8 +72,9 @@ claim never uses files except [files.read, draw, publish, save_letters]
 
 fn path_of(folder: Path, sheet: Sheet) -> Path { "{folder}/{sheet.file_name()}" }
 
+// A read's failure can't show that a file is absent, since a link to nothing is `missing` too.
 fn read_optional(path: Path) -> Text? {
-  io.read_text(path) catch io.Error { reason: :missing, .. } { return none }
+  if io.exists(path) { io.read_text(path) } else { none }
 }
 
 fn read_files(folder: Path) -> CourseFiles {
@@ -105,10 +106,7 @@ fn load_in_lottery_order(folder: Path, texts: CourseFiles) -> Course {
   }
 
   course = read_course(texts)
-  recorded = io.read_text(path_of(folder, :lottery)) catch io.Error { reason: :missing, .. } {
-    fail NoLottery {}
-  }
-
+  recorded = read_optional(path_of(folder, :lottery)) else fail NoLottery {}
   read_lottery(recorded).arrange(course)
 }
 

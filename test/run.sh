@@ -32,3 +32,18 @@ for last_digit in 1 2; do
   name=$(printf '%0300d' "$last_digit")
   "$PROGRAM" explain course "$name" | cmp - "$(grep -l "for $name" long/*)"
 done
+
+# A link to nothing is a file that can't be read, and not one that's absent.
+for file in lottery.csv withdrawn.csv published.csv; do
+  cp -R other linked
+  ln -sf gone.csv "linked/$file"
+  for command in draw place publish explain vacancies; do
+    status=0
+    "$PROGRAM" "$command" linked > printed 2> errors || status=$?
+    test "$status" -eq 2
+    test ! -s printed
+    grep -q "$file" errors
+    test ! -e linked/published.csv
+  done
+  rm -r linked
+done
