@@ -143,6 +143,22 @@ test "choices whose headings are out of order aren't read as best first" with sc
   })
 }
 
+test "choices aren't read backwards if their headings' digits aren't ASCII" with scenarios {
+  (second, first) = each(("第２希望", "第１希望"), ("٢", "١"))
+  with_drawn_course(() => {
+    write_file("c/choices.csv", "student,{second},{first}\nAnn,Paxos,Raft\n")
+    write_file("c/rankings.csv", "supervisor,student,rank\nLynch,Ann,1\n")
+    expect run_command("publish c")
+      == refusal(1, "choices.csv:1: the column \"{first}\" has to come before \"{second}\"")
+    expect read_file("c/published.csv") is none
+
+    write_file("c/choices.csv", "student,٩,١٠\nAnn,Paxos,Raft\n")
+    expect run_command("explain c Ann") == CommandResult {
+      stdout: "Private: for Ann\nYou have a place on Paxos with Lynch, your choice 1.\n",
+    }
+  })
+}
+
 const expected_groups = """
   Gossip (Liskov): 2 of 3 places
     Bo
