@@ -47,8 +47,8 @@
   but not in lottery.csv.
 - Blank rows and cells among the choices are skipped, so later choices move up. In the other files,
   columns after the required ones are ignored. No row may have more cells than its header.
-- Choices are read from left to right, whatever their headings say in words. If the numbers in those
-  headings go down, as in `student,1,10,2`, the file is refused.
+- Decimal digits of every script count in the choices' headings. A limit, minimum, number of places or
+  rank takes only 0 to 9.
 - A course's file can't be a link that leads out of its folder.
 - A student can't rank two projects equally. One who chose nothing is listed without a place.
 - A supervisor has one ranking for all their projects, and can't refuse a student. Applicants whom they

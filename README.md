@@ -47,6 +47,10 @@ A course is a folder of CSV files in UTF-8.
 `draw` writes lottery.csv, or you can write it from a draw of your own. Drawing again only adds new
 names, after the rest.
 
+Choices are read from left to right. If the numbers in their headings go down, as in `student,1,10,2` or
+`student,第２希望,第１希望`, the file is refused. Decimal digits of every script count, but words such as
+`First` aren't read. `Q1 Choice 2,Q2 Choice 1` passes, since the first numbers that differ decide.
+
 In a name, whether it's in a file or on the command line:
 - These are one apostrophe: U+0027, U+0060, U+00B4, U+02BB, U+02BC, U+2018, U+2019, U+201B and U+2032.
   A space before one is ignored.

@@ -61,8 +61,8 @@ fn Row.check_numbering(self) {
   var previous = "", previous_numbers = List<Int>()
   for heading in @cells {
     numbers = unicode
-      .split_where(heading, char => not char.is_digit())
-      .filter_map(digits => digits.to_int())
+      .split_where(heading, char => not unicode.is_digit(char))
+      .filter_map(digits => in_ascii(digits).to_int())
     if numbers.is_empty() { continue }
     if numbers < previous_numbers {
       fail @mistake("the column \"{heading}\" has to come before \"{previous}\"")
@@ -71,6 +71,15 @@ fn Row.check_numbering(self) {
     previous = heading
     previous_numbers = numbers
   }
+}
+
+fn in_ascii(digits: Str) -> Text {
+  var ascii = ""
+  for digit in digits.chars {
+    ascii.add_int(unicode.digit_value(digit) else panic("it's only given digits"))
+  }
+
+  ascii
 }
 
 fn Sheet.all_rows(self, text: Str) -> List<Row> {
