@@ -389,6 +389,65 @@ test "published places count toward the limit that's given with a full project" 
   )
 }
 
+test "a closed project's line says when its supervisor's limit leaves no room for it"
+    with scenarios {
+  chosen = "Ann,Raft\nBo,Paxos\nCy,Paxos\n"
+  with_lynch_alone(
+    1,
+    "Raft,Lynch,1,1\nPaxos,Lynch,1,3\n",
+    chosen,
+    ["Ann,1", "Bo,2", "Cy,3"],
+    () => {
+      expect run_command("explain c Bo").stdout == """
+        Private: for Bo
+        You have no place on any project that you chose.
+          Choice 1, Paxos: It was closed, as its group was below the minimum of 1. Lynch's overall limit leaves too little room to run it.
+
+        """
+    },
+  )
+}
+
+test "published places use up the room for a closed project, except the reader's own"
+    with scenarios {
+  with_drawn_course(() => {
+    write_file("c/supervisors.csv", "supervisor,limit\nLynch,4\nLiskov,1\n")
+    write_file(
+      "c/projects.csv",
+      "project,supervisor,minimum,places\nRaft,Lynch,1,2\nPaxos,Lynch,3,3\nClocks,Liskov,2,2\n",
+    )
+    write_file(
+      "c/choices.csv",
+      "student,1,2\nAnn,Paxos,Raft\nBo,Raft\nCy,Paxos,Clocks\nDi,Clocks\n",
+    )
+    write_file(
+      "c/rankings.csv",
+      "supervisor,student,rank\nLynch,Ann,2\nLynch,Bo,3\nLynch,Cy,1\nLiskov,Cy,1\nLiskov,Di,2\n",
+    )
+    write_file("c/published.csv", "student,project\nAnn,Raft\nBo,Raft\n")
+    expect run_command("explain c") == CommandResult {
+      stdout: """
+        Private: for Ann
+        You have a place on Raft with Lynch, your choice 2.
+          Choice 1, Paxos: It was closed, as its group was below the minimum of 3.
+
+        Private: for Bo
+        You have a place on Raft with Lynch, your choice 1.
+
+        Private: for Cy
+        You have no place on any project that you chose.
+          Choice 1, Paxos: It was closed, as its group was below the minimum of 3. Lynch's overall limit leaves too little room to run it.
+          Choice 2, Clocks: It was closed, as its group was below the minimum of 2. Liskov's overall limit leaves too little room to run it.
+
+        Private: for Di
+        You have no place on any project that you chose.
+          Choice 1, Clocks: It was closed, as its group was below the minimum of 2. Liskov's overall limit leaves too little room to run it.
+
+        """,
+    }
+  })
+}
+
 test "a student is found however their accent was typed" with scenarios {
   with_course(() => {
     write_file("c/choices.csv", "{choices}Émile\n")
