@@ -56,6 +56,15 @@ pub spec fn is_shut_out(course: Course, places: [Place], student: Int, project: 
     or is_supervisor_taken(course, places, student, course.projects[project].supervisor)
 }
 
+// The supervisor's limit covers the project's minimum on top of everyone else who's placed with
+// them.
+pub spec fn has_room_to_run(course: Course, places: [Place], student: Int, project: Int) -> Bool {
+  owner = course.projects[project].supervisor
+  others = load_of(course.projects, places[..student], owner)
+    + load_of(course.projects, places[student + 1..], owner)
+  others + course.projects[project].minimum <= course.supervisors[owner].limit
+}
+
 // The student would rather have their choice at position `at` than `place`.
 pub spec fn would_rather(student: Student, at: Int, place: Place) -> Bool {
   every earlier in 0..at + 1 { place != student.choices[earlier] }

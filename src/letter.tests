@@ -1,5 +1,6 @@
 import ./rounds { place_round }
 import ./samples { course_of, random_course, random_later_round }
+import ./vacancies { vacancies_report }
 
 fn letter_of(course: Course, id: StudentId) -> Text { letter(course, place_round(course), id) }
 
@@ -47,6 +48,26 @@ test "a letter has a line for each higher choice, and names no other student" (s
     }
 
     expect text.count("\n") == higher + 2
+  }
+}
+
+test "a student without a place finds each closed choice in the vacancies, or is told of the limit" (
+  seed: u32,
+) {
+  course = each(random_course(seed, 12, 6), random_later_round(seed, 12, 6))
+  placement = place_round(course)
+  vacancies = vacancies_report(course, placement)
+  for id, student in course.students {
+    if placement.places[id] is not none { continue }
+    lines = letter(course, placement, id).lines()
+    for at, choice in student.choices {
+      if not placement.closed.has(choice) { continue }
+      owner = course.projects[choice].supervisor
+      is_told = lines[at + 2].ends_with(
+        ". supervisor{owner}'s overall limit leaves too little room to run it."
+      )
+      expect is_told != vacancies.contains("  project{choice}: ")
+    }
   }
 }
 

@@ -1,8 +1,8 @@
 // Why a student missed each of their higher choices.
 import ./course { Course, Place, Project, ProjectId, StudentId, Supervisor }
 import ./fairness {
-  comes_before, has_no_room, is_fair_round, is_project_taken, is_ranked_higher, is_shut_out,
-  is_supervisor_taken, is_under, size_of, would_rather,
+  comes_before, has_no_room, has_room_to_run, is_fair_round, is_project_taken, is_ranked_higher,
+  is_shut_out, is_supervisor_taken, is_under, size_of, would_rather,
 }
 import ./matching { group_size, is_supervised_by, supervisor_load }
 import ./placement { Placement }
@@ -136,7 +136,7 @@ pub spec fn is_true(
   owner = course.projects[choice].supervisor
   supervisor = course.supervisors[owner]
   match reason {
-    :closed => placement.closed.has(choice)
+    :closed => placement.closed.has(choice) and has_room_to_run(course, places, id, choice)
     :project_full(decider) => is_project_taken(course, places, id, choice)
       and (course.projects[choice].places == 0
         or not is_supervisor_taken(course, places, id, owner))

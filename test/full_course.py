@@ -147,10 +147,13 @@ class Course:
         return "\n".join("\n  ".join([heading, *names]) + "\n" for heading, names in sections)
 
     def reason(self, groups, closed, student, project):
-        if project in closed:
-            return f"It was closed, as its group was below the minimum of {self.minimum[project]}."
         owner = self.owner[project]
         taken = [s for p in groups if self.owner[p] == owner for s in groups[p]]
+        if project in closed:
+            line = f"It was closed, as its group was below the minimum of {self.minimum[project]}."
+            if self.limit[owner] - len(set(taken) - {student}) < self.minimum[project]:
+                line += f" {owner}'s overall limit leaves too little room to run it."
+            return line
         standing = lambda s: (self.rank(project, s), self.turn[s])
         is_full, is_at_limit = len(groups[project]) == self.places[project], len(taken) == self.limit[owner]
         reached = (f"{owner} has reached their limit of {len(taken)} students "
