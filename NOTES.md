@@ -67,6 +67,8 @@
   everyone they took is ahead of the student, counting published places. It then mentions the lottery if
   the student tied with anyone on any of that supervisor's projects. A project with no places only says
   that it offers none.
+- Whether a closed project's line gives its supervisor's limit goes by where everyone ends up, and not by
+  why it closed. Published places count, and the reader doesn't. Ranks and who chose it don't matter.
 - A student isn't ahead of themselves. So one who has a place with a supervisor is never told that
   everyone that supervisor took was ranked above them.
 - Only the lottery and the published places are saved between runs. `place`, `explain` and `vacancies`

@@ -22,7 +22,8 @@ The last of those prints:
       Choice 2, Raft: It is full, and Lynch has reached their limit of 2 students across all their projects. Everyone they took was ranked above you.
 
 If Lynch still had room, or had taken anyone who isn't ahead of Di, that line would be `It is full.
-Everyone on it was ranked above you.`
+Everyone on it was ranked above you.` The line for Clocks would add `Liskov's overall limit leaves too
+little room to run it.` if that limit, less the other students placed with Liskov, were below the minimum.
 
 The printed groups are for the organizer alone. Letters and vacancies are for students.
 
@@ -123,7 +124,10 @@ Explaining:
   Published places are given as the reason only where none of the usual ones is true.
 - A full project's reason includes its supervisor's limit exactly when the project has places, and the
   supervisor has reached that limit with students who are all ahead of this one. So a limit is never
-  given as a reason if that supervisor took the student, or anyone ranked below them.
+  given as the reason for missing an open project if that supervisor took the student, or anyone ranked
+  below them.
+- A closed project's reason includes its supervisor's limit exactly when that limit, less the other
+  students placed with them, is below the project's minimum. Published places count.
 - A letter begins with its student's name and their project, or says that they have none. The reasons
   come last, in order. Turning each one into words, with the right names and numbers, is only tested.
 - A letter depends on nothing but the facts below, though a student may infer something from them, such
@@ -133,6 +137,7 @@ Explaining:
   - The name, minimum, places, supervisor and supervisor's limit of each project that they chose.
   - Which reason applies to each higher choice: closed, full, supervisor at their limit, both of those,
     the student's own published place, or other students' published places.
+  - For a closed one, whether its supervisor's limit leaves too little room to run it.
   - Whether they tied with someone who got the places. Where the reason includes the supervisor's limit,
     that means the places on all that supervisor's projects.
 

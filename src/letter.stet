@@ -134,7 +134,8 @@ fn reason_line(at: Size, choice: Terms, reason: Reason) -> Text {
 
 fn wording(reason: Reason, choice: Terms) -> Text {
   match reason {
-    :closed => "It was closed, as its group was below the minimum of {choice.minimum}."
+    :closed => below_minimum(choice)
+    :closed_without_room => "{below_minimum(choice)} {choice.supervisor}'s overall limit leaves too little room to run it."
     :project_full(_) if choice.places == 0 => "It offers no places."
     :project_full(decider) => "It is full. Everyone on it was {standing(decider)}."
     :supervisor_full(_) if choice.limit == 0 => "{choice.supervisor} is taking no students."
@@ -143,6 +144,10 @@ fn wording(reason: Reason, choice: Terms) -> Text {
     :own_place_kept => "You are keeping your published place."
     :others_places_kept => "It has no room for you, because published places are kept."
   }
+}
+
+fn below_minimum(choice: Terms) -> Text {
+  "It was closed, as its group was below the minimum of {choice.minimum}."
 }
 
 fn limit_reached(choice: Terms, decider: Decider) -> Text {

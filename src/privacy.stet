@@ -1,7 +1,9 @@
 // What a student's letter may depend on. None of this runs, and it shares no code with the letter,
 // so a fact that's added to a letter isn't allowed here by accident.
 import ./course { Course, ProjectId, StudentId }
-import ./fairness { is_shut_out, is_supervisor_taken, is_under, size_of, would_rather }
+import ./fairness {
+  has_room_to_run, is_shut_out, is_supervisor_taken, is_under, size_of, would_rather,
+}
 import ./placement { Placement }
 
 // The project's name and size, and its supervisor's name and limit. No student has a say in these.
@@ -15,7 +17,7 @@ spec fn terms_of(course: Course, id: ProjectId) -> (Text, Size, Size, Text, Size
 // it's just `full`, and otherwise all of its supervisor's. If the places didn't all go to students
 // who are ahead, all that counts is whether the student's own is published.
 spec type Obstacle =
-  | closed
+  | closed(has_room_to_run: Bool)
   | published(is_own: Bool)
   | full(has_tie: Bool)
   | full_at_limit(has_tie: Bool)
@@ -34,7 +36,7 @@ spec fn obstacle(
   }
 
   if placement.closed.has(choice) {
-    :closed
+    :closed(has_room_to_run(course, placement.places, id, choice))
   } else if not is_shut_out(course, placement.places, id, choice) {
     :published(course.published[id] is not none)
   } else if size_of(placement.places, choice) != project.places {

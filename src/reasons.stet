@@ -13,6 +13,7 @@ pub type Decider = rank | lottery
 // A reason holds no name or number, so it has nowhere to carry another student's choices.
 pub type Reason =
   | closed
+  | closed_without_room
   | project_full(Decider)
   | supervisor_full(Decider)
   | both_full(Decider)
@@ -78,13 +79,19 @@ fn ordinary_reason(
   id: StudentId,
   choice: ProjectId,
 ) -> Reason? {
-  if placement.closed.has(choice) { return :closed }
   places = placement.places
   owner = projects[choice].supervisor
   supervisor = supervisors[owner]
+  load = supervisor_load(projects, places, owner)
+  if placement.closed.has(choice) {
+    // The student would give up their own place to join it.
+    others = if is_supervised_by(projects, places[id], owner) { load - 1 } else { load }
+    has_room = supervisor.limit - others >= projects[choice].minimum
+    return if has_room { :closed } else { :closed_without_room }
+  }
 
   // The limit only explains a miss if everyone whom the supervisor took is ahead of the student.
-  limit_decider = if supervisor_load(projects, places, owner) == supervisor.limit {
+  limit_decider = if load == supervisor.limit {
     decider(supervisor, places, id, place => is_supervised_by(projects, place, owner))
   } else {
     none
@@ -137,6 +144,8 @@ pub spec fn is_true(
   supervisor = course.supervisors[owner]
   match reason {
     :closed => placement.closed.has(choice) and has_room_to_run(course, places, id, choice)
+    :closed_without_room =>
+      placement.closed.has(choice) and not has_room_to_run(course, places, id, choice)
     :project_full(decider) => is_project_taken(course, places, id, choice)
       and (course.projects[choice].places == 0
         or not is_supervisor_taken(course, places, id, owner))

@@ -39,6 +39,15 @@ test "the limit isn't given with a full project if the student helps to fill it"
   expect reasons_of(Course { ..course, published: [0, 1] }, 1) == [:project_full(:rank)]
 }
 
+test "a closed project has room if its minimum fits beside the supervisor's other students" {
+  // Ranks don't matter, and nor does whether the reader has a place with this supervisor.
+  (limit, reason) = each((3, Reason.closed), (2, Reason.closed_without_room))
+  choices: List<ProjectId> = each([1], [1, 0])
+  course = course_of([(limit, [each(1, 3), 2])], [(0, 0, 2), (0, 2, 2)], [choices, [0]])
+  expect reasons_of(course, 0) == [reason]
+  expect reasons_of(Course { ..course, published: [none, 0] }, 0) == [reason]
+}
+
 test "unranked students tie with each other" {
   course = course_of([(2, [none, none])], [(0, 0, 1)], [[0], [0]])
   expect reasons_of(course, 1) == [:project_full(:lottery)]
