@@ -616,6 +616,7 @@ test "a withdrawn student isn't published when the link to withdrawn.csv breaks"
 }
 
 const first_round = "student,project\nAnn,Raft\nBo,Gossip\nCy,Raft\nDi,Gossip\n"
+const not_published = "placement: this shows a place that isn't published yet\n"
 
 fn with_published_course(scene: fn()) {
   with_course(() => {
@@ -682,7 +683,9 @@ fn add_flo() {
 test "the room that a withdrawal frees goes to a student without a published place" with scenarios {
   with_published_course(() => {
     write_file("c/withdrawn.csv", "student\nAnn\n")
-    expect run_command("explain c").stdout == """
+    result = run_command("explain c")
+    expect result.exit_code == 0 and result.stderr == not_published
+    expect result.stdout == """
       Private: for Bo
       You have a place on Gossip with Liskov, your choice 2.
         Choice 1, Raft: You are keeping your published place.
@@ -707,7 +710,9 @@ test "a late student is told that published places are kept, and no other letter
   with_published_course(() => {
     add_flo()
     earlier = letters.map(((name, body)) => "Private: for {name}\n{body}\n").join("")
-    expect run_command("explain c").stdout == earlier + """
+    result = run_command("explain c")
+    expect result.exit_code == 0 and result.stderr == not_published
+    expect result.stdout == earlier + """
       Private: for Flo
       You have a place on Gossip with Liskov, your choice 3.
         Choice 1, Raft: It has no room for you, because published places are kept.
@@ -749,6 +754,52 @@ test "publishing does what placing does, and saves the places" with scenarios {
     expect read_file("c/published.csv") == first_round
     for (name, body) in letters {
       expect read_file("out/{name}.txt") == "Private: for {name}\n{body}"
+    }
+  })
+}
+
+test "explain warns of a place that only the next round would give" with scenarios {
+  with_drawn_course(() => {
+    write_file("c/supervisors.csv", "supervisor,limit\nLynch,6\nLiskov,1\n")
+    write_file(
+      "c/projects.csv",
+      "project,supervisor,minimum,places\nRaft,Lynch,3,3\nPaxos,Lynch,3,3\nGossip,Liskov,1,1\n",
+    )
+    write_file(
+      "c/choices.csv",
+      "student,1,2\nAnn,Raft,Paxos\nBo,Raft,Paxos\nCy,Paxos\nDi,Gossip,Raft\n",
+    )
+    write_file(
+      "c/rankings.csv",
+      "supervisor,student,rank\nLynch,Ann,1\nLynch,Bo,1\nLynch,Cy,1\nLynch,Di,1\nLiskov,Di,1\n",
+    )
+    expect run_command("publish c") == CommandResult {
+      stdout: """
+        Gossip (Liskov): 1 of 1 place
+          Di
+
+        Closed, in this order:
+          Paxos
+          Raft
+
+        Without a place:
+          Ann
+          Bo
+          Cy
+
+        Placed 1 of 4 students.
+
+        """,
+    }
+
+    expect run_command("explain c Ann") == CommandResult {
+      stdout: """
+        Private: for Ann
+        You have a place on Paxos with Lynch, your choice 2.
+          Choice 1, Raft: It was closed, as its group was below the minimum of 3.
+
+        """,
+      stderr: not_published,
     }
   })
 }
