@@ -269,6 +269,16 @@ fn print_letters(folder: Path, student: Text?) {
     }
   }
 
+  // Once there's a published.csv, a letter that gives a place outside it comes with one warning.
+  claim io.print_error.calls.size <= 1
+  claim before io.write_stdout(_) {
+    last read_course(parsed) returned _
+      and (io.print_error called)
+        == (parsed.published is not none and any letter(placed, outcome, reader) returned _ {
+          outcome.places[reader] is some(held) and placed.published[reader] != held
+        })
+  }
+
   course = load_in_lottery_order(folder, read_files(folder))
   placement = place_round(course)
   if student is some(name) {

@@ -804,6 +804,45 @@ test "explain warns of a place that only the next round would give" with scenari
   })
 }
 
+// Returns the row that published.csv would have for each place that these letters give.
+fn places_given(printed: Str) -> List<Text> {
+  var student = "", rows = List<Text>()
+  for line in printed.lines() {
+    if line.strip_prefix("Private: for ") is some(name) { student = name }
+    if line.strip_prefix("You have a place on ") is some(rest) {
+      rows.push("{student},{rest.cut(' ').0}")
+    }
+  }
+
+  rows
+}
+
+test "only explain warns, and just if it shows a place that published.csv lacks" (kept: [Bool; 4]?)
+    with scenarios {
+  set_time_limit(120s)
+  with_drawn_course(() => {
+    var rows = List<Text>()
+    if kept is some(is_kept) {
+      for at, row in first_round.lines()[1..] {
+        if is_kept[at] { rows.push(row) }
+      }
+
+      write_file("c/published.csv", "student,project\n{rows.join("\n")}")
+    }
+
+    for student in ["", "Ann", "Bo", "Cy", "Di", "Ed"] {
+      result = run_command("explain c {student}")
+      is_misleading = kept is not none and places_given(result.stdout).any(row => not rows.has(row))
+      expect result.exit_code == 0
+        and result.stderr == if is_misleading { not_published } else { "" }
+    }
+
+    for command in ["draw c", "vacancies c", "place c --letters one", "publish c --letters two"] {
+      expect run_command(command).stderr == ""
+    }
+  })
+}
+
 test "publishing again keeps the edited places, and drops only those who withdrew" with scenarios {
   with_published_course(() => {
     write_file("c/published.csv", "\u{feff}Student,Project,why\r\nED,raft,promised\r\nAnn,Raft\r\n")
