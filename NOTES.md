@@ -73,6 +73,7 @@
   everyone that supervisor took was ranked above them.
 - Only the lottery and the published places are saved between runs. `place`, `explain` and `vacancies`
   work out the next round from the files as they are.
+- `explain` warns of an unpublished place even if published.csv has only its header.
 - `publish` writes published.csv afresh, with the names as choices.csv and projects.csv spell them, and
   without any columns that were added. Two runs take turns. If the file is edited during a run, the edit
   is kept and nothing is published.

@@ -74,6 +74,11 @@ Within each kind, the one furthest below its minimum closes, and then the last i
 the letters fail, nothing is published. You can edit the file, to release a place or to promise one
 that the student chose and that fits. `place` and `explain` show what the next `publish` would give.
 
+That can differ even straight after `publish`, since a closed project may reopen. So when published.csv
+exists, and a letter that `explain` prints gives a place that isn't in it, it says once on standard error:
+
+    placement: this shows a place that isn't published yet
+
 A student in published.csv keeps that place and competes for no other. The rest are placed as above, as
 a course of their own, on the places and limits that remain. Every project takes part, even one that
 closed before. One with a published member never closes, and its heading says if it's below its minimum.
@@ -156,8 +161,10 @@ The commands:
   only tested.
 - A letter is only saved under its own student's file name, which is at most 255 bytes long. Writing its
   text into that file is only tested.
-- `explain` with a name prints nothing but that student's letter, or an error. `place` prints nothing
-  on standard output but the report of the groups.
+- `explain` with a name prints nothing but that student's letter and the warning above, or an error.
+  `place` prints nothing on standard output but the report of the groups.
+- `explain` gives that warning once, exactly when published.csv exists and a letter that it makes gives a
+  place that isn't in it. That no other command gives it is only tested.
 - The names found for a group are exactly its members', sorted by name alone. Laying them out under the
   right heading is only tested.
 

@@ -256,9 +256,12 @@ fn save_published(folder: Path, earlier: Text?, text: Str) {
   })
 }
 
+const unpublished_warning = "placement: this shows a place that isn't published yet"
+
 fn print_letters(folder: Path, student: Text?) {
-  // Asking for one student prints that student's letter, and nothing else.
-  claim never uses Log
+  // Asking for one student prints that student's letter, and nothing else but the warning.
+  claim never uses Log except [io.print_error]
+  claim before io.print_error(warning) { warning == unpublished_warning }
   claim never uses Stdout except [io.write_stdout]
   claim before io.write_stdout(printed) {
     if student is some(name) {
@@ -279,21 +282,36 @@ fn print_letters(folder: Path, student: Text?) {
         })
   }
 
-  course = load_in_lottery_order(folder, read_files(folder))
+  texts = read_files(folder)
+  course = load_in_lottery_order(folder, texts)
   placement = place_round(course)
+  is_later_round = texts.published is not none
   if student is some(name) {
     key = name_key(name)
     id = course.students.find_where(listed => name_key(listed.name) == key)
       else fail UnknownStudent { name }
+    if is_later_round and placement.places[id] != course.published[id] {
+      io.print_error(unpublished_warning)
+    }
+
     io.write_stdout(letter(course, placement, id))
     return
   }
 
   var letters = List<((Text, Text), Text)>()
   for id, listed in course.students {
+    invariant every letter(placed, outcome, reader) returned _ {
+      placed == course and outcome == placement and reader < id
+    }
+
+    invariant every earlier in 0..id {
+      any letter(_, _, reader) returned _ { reader == earlier }
+    }
+
     letters.push((sort_key(listed.name), letter(course, placement, id)))
   }
 
+  if is_later_round and placement.places != course.published { io.print_error(unpublished_warning) }
   io.write_stdout(letters.sorted().map(((_, text)) => text).join("\n"))
 }
 
