@@ -5,14 +5,6 @@
   accent on it, so `van ´t Hoff` has always matched `van´t Hoff`. Spellings that matched must still match,
   and `´` is the same as `'`, so a space before any apostrophe is ignored. To keep that space, the first
   pair would have to stop matching.
-- **What if a full project's supervisor is at their limit, but didn't take only students who are ahead
-  of me?** Say Lynch's limit is 2, and Raft's one place goes to Ann, ranked 1. Bo, ranked 2, misses it,
-  while Cy, ranked 3, is on Lynch's Paxos. The ticket would tell Bo `Everyone they took was ranked above
-  you`, which is false and breaks rule 6. It's false too if Cy tied with Bo but is later in the lottery,
-  or if Bo is the one on Paxos. So there Bo still reads `It is full. Everyone on it was …`. The limit
-  isn't what stops Bo, unless Cy's place is published: then one more place on Raft wouldn't help, and the
-  letter doesn't say so. The alternative is a new line, which gives both facts but ends `Everyone on it
-  was …`.
 
 ## Rules that must always hold
 1. I get at most one place, and only on an open project that I chose.
@@ -67,6 +59,8 @@
   everyone they took is ahead of the student, counting published places. It then mentions the lottery if
   the student tied with anyone on any of that supervisor's projects. A project with no places only says
   that it offers none.
+- If that supervisor is at their limit but took anyone who isn't ahead of the student, the line stays
+  `It is full. Everyone on it was …`, even where that other place is a published one.
 - Whether a closed project's line gives its supervisor's limit goes by where everyone ends up, and not by
   why it closed. Published places count, and the reader doesn't. Ranks and who chose it don't matter.
 - A student isn't ahead of themselves. So one who has a place with a supervisor is never told that
