@@ -29,8 +29,10 @@ The printed groups are for the organizer alone. Letters and vacancies are for st
 
 It exits with 1 for a mistake in the course or an unknown student, and with 2 for a wrong command
 line or a file that can't be read or written. A link to nothing is a file that can't be read, even if
-the file is optional. A course of 200 students takes under a tenth of a second, one of 1,000 about a
-second, and one of 4,000 nearly a minute.
+the file is optional.
+
+With eight choices each, a course of 200 students takes under a tenth of a second, one of 1,000 about a
+second, and one of 4,000 nearly a minute. Long or similar lists of choices can take over ten times as long.
 
 ## A course
 A course is a folder of CSV files in UTF-8.
