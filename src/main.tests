@@ -5,90 +5,30 @@ import server/scenarios {
   read_file_bytes, run_command, write_file,
 }
 import ./retyping { Retypings, retyped }
-
-const choices = """
-  student,1,2,3
-  Ann,Raft,Gossip
-  Bo,Raft,Gossip
-  Cy,Raft,Gossip
-  Di,Clocks,Raft,Gossip
-  Ed,Paxos,Raft
-
-  """
-
-const rankings = """
-  supervisor,student,rank
-  Lynch,Ann,1
-  Lynch,Bo,2
-  Lynch,Cy,2
-  Lynch,Di,3
-  Lynch,Ed,4
-  Liskov,Ann,1
-  Liskov,Bo,1
-  Liskov,Cy,1
-  Liskov,Di,1
-
-  """
-
-const projects = """
-  project,supervisor,minimum,places
-  Raft,Lynch,1,2
-  Paxos,Lynch,0,2
-  Gossip,Liskov,2,3
-  Clocks,Liskov,2,2
-
-  """
-
-// Runs a test's commands on a machine that has a course in the folder c, but no lottery yet.
-fn with_course(scene: fn()) {
-  scenarios.run(
-    main,
-    autostart: false,
-    files: [
-      ("c/supervisors.csv", "supervisor,limit\nLynch,2\nLiskov,4\n"),
-      ("c/projects.csv", projects),
-      ("c/choices.csv", choices),
-      ("c/rankings.csv", rankings),
-    ],
-    scene,
-  )
-}
-
-fn record_lottery(students: [Str]) {
-  var text = "kind,name\nproject,Raft\nproject,Paxos\nproject,Gossip\nproject,Clocks\n"
-  for student in students { text.add("student,{student}\n") }
-  write_file("c/lottery.csv", text)
-}
-
-fn with_drawn_course(scene: fn()) {
-  with_course(() => {
-    record_lottery(["Ed", "Di", "Cy", "Bo", "Ann"])
-    scene()
-  })
+import ./scenes {
+  CourseRows, drawn, example, example_groups, example_letters, example_with_late_flo, file_of,
+  first_round, not_published, published_example, refusal, replaced, undrawn_example, with_course,
+  write_rows,
 }
 
 fn saved_lottery() -> Text { read_file("c/lottery.csv") else panic("there's no lottery") }
 
-fn refusal(exit_code: u8, message: Str) -> CommandResult {
-  CommandResult { exit_code, stderr: "placement: {message}\n" }
-}
-
 test "the lottery is drawn once, and later only added to" with scenarios {
-  with_course(() => {
+  with_course(undrawn_example, () => {
     expect run_command("draw c")
       == CommandResult { stdout: "Added 5 students and 4 projects to lottery.csv.\n" }
     first = saved_lottery()
     expect run_command("draw c").stdout == "Added 0 students and 0 projects to lottery.csv.\n"
     expect saved_lottery() == first
 
-    write_file("c/choices.csv", "{choices}Flo,Raft\n")
+    write_rows(:choices, example.choices + ["Flo,Raft"])
     expect run_command("draw c").stdout == "Added 1 student and 0 projects to lottery.csv.\n"
     expect read_lottery(saved_lottery()).students == read_lottery(first).students + ["Flo"]
   })
 }
 
 test "a damaged lottery isn't drawn afresh" with scenarios {
-  with_course(() => {
+  with_course(undrawn_example, () => {
     write_file("c/lottery.csv", "")
     expect run_command("draw c")
       == refusal(1, "lottery.csv:1: the header has to begin with kind,name")
@@ -97,7 +37,7 @@ test "a damaged lottery isn't drawn afresh" with scenarios {
 }
 
 test "a lottery that isn't UTF-8 is left as it was" with scenarios {
-  with_course(() => {
+  with_course(undrawn_example, () => {
     latin1 = concat(["kind,name\nstudent,Zo", [0xeb], "\n"])
     write_file("c/lottery.csv", latin1)
     expect run_command("draw c") == refusal(2, `"c/lottery.csv": it isn't UTF-8 text`)
@@ -109,26 +49,26 @@ test "a lottery that isn't UTF-8 is left as it was" with scenarios {
 // compared.
 fn draw_then_add_a_student() {
   expect run_command("draw c").exit_code == 0
-  write_file("c/choices.csv", "{choices}Flo,Raft\n")
+  write_rows(:choices, example.choices + ["Flo,Raft"])
 }
 
 test "two draws at once act as if one ran after the other" with scenarios {
-  with_course(() => {
+  with_course(undrawn_example, () => {
     draw_then_add_a_student()
     check_concurrent("draw c", "draw c")
   })
 }
 
 test "whatever fails, the lottery is the old one or the new one" with scenarios {
-  with_course(() => {
+  with_course(undrawn_example, () => {
     draw_then_add_a_student()
     check_all_or_nothing("draw c")
   })
 }
 
 test "a mistake exits with 1, and a file that can't be read with 2" with scenarios {
-  with_course(() => {
-    write_file("c/choices.csv", "{choices}Flo,Rafts\n")
+  course = CourseRows { ..undrawn_example, choices: example.choices + ["Flo,Rafts"] }
+  with_course(course, () => {
     expect run_command("draw c") == refusal(1, `choices.csv:7: there's no project called "Rafts"`)
     expect run_command("draw x") == refusal(2, `"x/supervisors.csv": no such file or folder`)
     expect run_command("").exit_code == 2
@@ -136,8 +76,8 @@ test "a mistake exits with 1, and a file that can't be read with 2" with scenari
 }
 
 test "choices whose headings are out of order aren't read as best first" with scenarios {
-  with_drawn_course(() => {
-    write_file("c/choices.csv", choices.replace("student,1,2,3", "student,3,2,1"))
+  course = CourseRows { ..example, choices_header: "student,3,2,1" }
+  with_course(course, () => {
     expect run_command("explain c Di")
       == refusal(1, `choices.csv:1: the column "2" has to come before "3"`)
   })
@@ -145,9 +85,14 @@ test "choices whose headings are out of order aren't read as best first" with sc
 
 test "choices aren't read backwards if their headings' digits aren't ASCII" with scenarios {
   (second, first) = each(("第２希望", "第１希望"), ("٢", "١"))
-  with_drawn_course(() => {
-    write_file("c/choices.csv", "student,{second},{first}\nAnn,Paxos,Raft\n")
-    write_file("c/rankings.csv", "supervisor,student,rank\nLynch,Ann,1\n")
+  course = CourseRows {
+    ..example,
+    choices_header: "student,{second},{first}",
+    choices: ["Ann,Paxos,Raft"],
+    rankings: ["Lynch,Ann,1"],
+  }
+
+  with_course(course, () => {
     expect run_command("publish c")
       == refusal(1, "choices.csv:1: the column \"{first}\" has to come before \"{second}\"")
     expect read_file("c/published.csv") is none
@@ -159,53 +104,32 @@ test "choices aren't read backwards if their headings' digits aren't ASCII" with
   })
 }
 
-const expected_groups = """
-  Gossip (Liskov): 2 of 3 places
-    Bo
-    Di
-
-  Paxos (Lynch): 0 of 2 places
-
-  Raft (Lynch): 2 of 2 places
-    Ann
-    Cy
-
-  Closed, in this order:
-    Clocks
-
-  Without a place:
-    Ed
-
-  Placed 4 of 5 students.
-
-  """
-
 test "the groups are printed" with scenarios {
-  with_drawn_course(() => {
-    expect run_command("place c") == CommandResult { stdout: expected_groups }
+  with_course(example, () => {
+    expect run_command("place c") == CommandResult { stdout: example_groups }
   })
 }
 
 test "the recorded lottery decides who wins a tie" with scenarios {
-  with_course(() => {
-    record_lottery(["Ed", "Di", "Bo", "Cy", "Ann"])
+  course = CourseRows { ..example, lottery: drawn(["Ed", "Di", "Bo", "Cy", "Ann"]) }
+  with_course(course, () => {
     expect run_command("place c").stdout.contains("Raft (Lynch): 2 of 2 places\n  Ann\n  Bo\n")
   })
 }
 
 test "nobody is placed until everyone is in the lottery" with scenarios {
-  with_course(() => {
+  with_course(undrawn_example, () => {
     expect run_command("place c")
       == refusal(1, "there's no lottery.csv yet, so run the draw command first")
-    record_lottery(["Ed", "Di", "Bo", "Ann"])
+    write_rows(:lottery, drawn(["Ed", "Di", "Bo", "Ann"]))
     expect run_command("place c")
       == refusal(1, `"Cy" isn't in lottery.csv, so run the draw command again`)
   })
 }
 
 test "an unranked applicant comes last, with a warning" with scenarios {
-  with_drawn_course(() => {
-    write_file("c/rankings.csv", rankings.replace("Lynch,Ann,1\n", ""))
+  course = CourseRows { ..example, rankings: example.rankings.filter(row => row != "Lynch,Ann,1") }
+  with_course(course, () => {
     result = run_command("place c")
     expect result.stderr == "placement: Lynch hasn't ranked 1 applicant, who comes last\n"
     expect result.stdout.contains("Raft (Lynch): 2 of 2 places\n  Bo\n  Cy\n")
@@ -213,8 +137,8 @@ test "an unranked applicant comes last, with a warning" with scenarios {
 }
 
 test "each supervisor who left applicants unranked is named" with scenarios {
-  with_drawn_course(() => {
-    write_file("c/rankings.csv", "supervisor,student,rank\n")
+  course = CourseRows { ..example, rankings: [] }
+  with_course(course, () => {
     expect run_command("place c").stderr == """
       placement: Lynch hasn't ranked 5 applicants, who come last
       placement: Liskov hasn't ranked 4 applicants, who come last
@@ -224,19 +148,28 @@ test "each supervisor who left applicants unranked is named" with scenarios {
 }
 
 test "groups and their members are in order of names, whatever their case" with scenarios {
-  with_drawn_course(() => {
-    write_file("c/projects.csv", projects.replace("Gossip", "gossip"))
-    write_file("c/choices.csv", choices.replace("Bo", "bo"))
+  course = CourseRows {
+    ..example,
+    projects: replaced(example.projects, "Gossip", "gossip"),
+    choices: replaced(example.choices, "Bo", "bo"),
+  }
+
+  with_course(course, () => {
     expect run_command("place c").stdout
-      == expected_groups.replace("Gossip", "gossip").replace("Bo", "bo")
+      == example_groups.replace("Gossip", "gossip").replace("Bo", "bo")
   })
 }
 
 test "a name with an accent is listed under its plain letter" with scenarios {
-  with_course(() => {
-    write_file("c/projects.csv", "{projects}Élection,Lynch,0,1\n")
-    write_file("c/choices.csv", "student\nZoë\nØyvind\nEva\nŁukasz\nÉmile\nZoe\n")
-    write_file("c/rankings.csv", "supervisor,student,rank\n")
+  course = CourseRows {
+    ..undrawn_example,
+    projects: example.projects + ["Élection,Lynch,0,1"],
+    choices_header: "student",
+    choices: ["Zoë", "Øyvind", "Eva", "Łukasz", "Émile", "Zoe"],
+    rankings: [],
+  }
+
+  with_course(course, () => {
     expect run_command("draw c").exit_code == 0
     in_order = ["Émile", "Eva", "Łukasz", "Øyvind", "Zoe", "Zoë"]
     groups = run_command("place c").stdout
@@ -249,54 +182,21 @@ test "a name with an accent is listed under its plain letter" with scenarios {
   })
 }
 
-const letters: List<(Text, Text)> = [
-  ("Ann", "You have a place on Raft with Lynch, your choice 1.\n"),
-  (
-    "Bo",
-    """
-      You have a place on Gossip with Liskov, your choice 2.
-        Choice 1, Raft: It is full, and Lynch has reached their limit of 2 students across all their projects. Everyone they took was ranked above you, or tied with you and ahead in the lottery.
-
-      """,
-  ),
-  ("Cy", "You have a place on Raft with Lynch, your choice 1.\n"),
-  (
-    "Di",
-    """
-      You have a place on Gossip with Liskov, your choice 3.
-        Choice 1, Clocks: It was closed, as its group was below the minimum of 2.
-        Choice 2, Raft: It is full, and Lynch has reached their limit of 2 students across all their projects. Everyone they took was ranked above you.
-
-      """,
-  ),
-  (
-    "Ed",
-    """
-      You have no place on any project that you chose.
-        Choice 1, Paxos: Lynch has reached their limit of 2 students across all their projects. Everyone they took was ranked above you.
-        Choice 2, Raft: It is full, and Lynch has reached their limit of 2 students across all their projects. Everyone they took was ranked above you.
-
-      """,
-  ),
-]
-
 test "explanations are printed for one student or for all" with scenarios {
-  with_drawn_course(() => {
-    for (name, body) in letters {
-      expect run_command("explain c {name.lower_ascii()}")
-        == CommandResult { stdout: "Private: for {name}\n{body}" }
+  with_course(example, () => {
+    for name, text in example_letters {
+      expect run_command("explain c {name.lower_ascii()}") == CommandResult { stdout: text }
     }
 
-    expect run_command("explain c").stdout
-      == letters.map(((name, body)) => "Private: for {name}\n{body}").join("\n")
+    expect run_command("explain c").stdout == example_letters.values().join("\n")
     expect run_command("explain c Flo") == refusal(1, `there's no student called "Flo"`)
     expect run_command("explain c ''") == refusal(1, `there's no student called ""`)
   })
 }
 
 test "a full project's line leaves out a supervisor who still has room" with scenarios {
-  with_drawn_course(() => {
-    write_file("c/supervisors.csv", "supervisor,limit\nLynch,5\nLiskov,4\n")
+  course = CourseRows { ..example, supervisors: ["Lynch,5", "Liskov,4"] }
+  with_course(course, () => {
     expect run_command("explain c Di").stdout == """
       Private: for Di
       You have a place on Gossip with Liskov, your choice 3.
@@ -310,55 +210,48 @@ test "a full project's line leaves out a supervisor who still has room" with sce
   })
 }
 
-// Replaces the course with one where Lynch is the only supervisor. The rows come without headers.
-fn with_lynch_alone(limit: Int, project_rows: Str, choice_rows: Str, ranks: [Str], scene: fn()) {
-  with_course(() => {
-    write_file("c/supervisors.csv", "supervisor,limit\nLynch,{limit}\n")
-    write_file("c/projects.csv", "project,supervisor,minimum,places\n{project_rows}")
-    write_file("c/choices.csv", "student,1,2\n{choice_rows}")
-    write_file(
-      "c/rankings.csv",
-      "supervisor,student,rank\n" + ranks.map(rank => "Lynch,{rank}\n").join(""),
-    )
-    record_lottery(["Di", "Cy", "Bo", "Ann", "Flo"])
-    scene()
-  })
-}
-
 test "a line that gives both limits mentions a tie on any of the supervisor's projects"
     with scenarios {
-  chosen = "Ann,Raft\nBo,Raft,Paxos\nCy,Paxos\nDi,Raft\n"
-  with_lynch_alone(
-    2,
-    "Raft,Lynch,1,1\nPaxos,Lynch,1,2\n",
-    chosen,
-    ["Ann,1", "Bo,2", "Cy,2", "Di,3"],
-    () => {
-      expect run_command("explain c").stdout == """
-        Private: for Ann
-        You have a place on Raft with Lynch, your choice 1.
+  course = CourseRows {
+    supervisors: ["Lynch,2"],
+    projects: ["Raft,Lynch,1,1", "Paxos,Lynch,1,2"],
+    choices: ["Ann,Raft", "Bo,Raft,Paxos", "Cy,Paxos", "Di,Raft"],
+    rankings: ["Lynch,Ann,1", "Lynch,Bo,2", "Lynch,Cy,2", "Lynch,Di,3"],
+    lottery: drawn(["Di", "Cy", "Bo", "Ann"]),
+  }
 
-        Private: for Bo
-        You have no place on any project that you chose.
-          Choice 1, Raft: It is full, and Lynch has reached their limit of 2 students across all their projects. Everyone they took was ranked above you, or tied with you and ahead in the lottery.
-          Choice 2, Paxos: Lynch has reached their limit of 2 students across all their projects. Everyone they took was ranked above you, or tied with you and ahead in the lottery.
+  with_course(course, () => {
+    expect run_command("explain c").stdout == """
+      Private: for Ann
+      You have a place on Raft with Lynch, your choice 1.
 
-        Private: for Cy
-        You have a place on Paxos with Lynch, your choice 1.
+      Private: for Bo
+      You have no place on any project that you chose.
+        Choice 1, Raft: It is full, and Lynch has reached their limit of 2 students across all their projects. Everyone they took was ranked above you, or tied with you and ahead in the lottery.
+        Choice 2, Paxos: Lynch has reached their limit of 2 students across all their projects. Everyone they took was ranked above you, or tied with you and ahead in the lottery.
 
-        Private: for Di
-        You have no place on any project that you chose.
-          Choice 1, Raft: It is full, and Lynch has reached their limit of 2 students across all their projects. Everyone they took was ranked above you.
+      Private: for Cy
+      You have a place on Paxos with Lynch, your choice 1.
 
-        """
-    },
-  )
+      Private: for Di
+      You have no place on any project that you chose.
+        Choice 1, Raft: It is full, and Lynch has reached their limit of 2 students across all their projects. Everyone they took was ranked above you.
+
+      """
+  })
 }
 
 test "a limit of 1 student is given with a full project, but not with one of no places"
     with scenarios {
-  chosen = "Ann,Raft\nBo,Paxos,Raft\n"
-  with_lynch_alone(1, "Raft,Lynch,1,1\nPaxos,Lynch,0,0\n", chosen, ["Ann,1", "Bo,2"], () => {
+  course = CourseRows {
+    supervisors: ["Lynch,1"],
+    projects: ["Raft,Lynch,1,1", "Paxos,Lynch,0,0"],
+    choices: ["Ann,Raft", "Bo,Paxos,Raft"],
+    rankings: ["Lynch,Ann,1", "Lynch,Bo,2"],
+    lottery: drawn(["Bo", "Ann"]),
+  }
+
+  with_course(course, () => {
     expect run_command("explain c Bo").stdout == """
       Private: for Bo
       You have no place on any project that you chose.
@@ -370,61 +263,58 @@ test "a limit of 1 student is given with a full project, but not with one of no 
 }
 
 test "published places count toward the limit that's given with a full project" with scenarios {
-  chosen = "Ann,Raft\nBo,Raft\nCy,Paxos\nFlo,Raft,Paxos\n"
-  with_lynch_alone(
-    3,
-    "Raft,Lynch,1,2\nPaxos,Lynch,1,2\n",
-    chosen,
-    ["Ann,1", "Bo,2", "Cy,3", "Flo,4"],
-    () => {
-      write_file("c/published.csv", "student,project\nAnn,Raft\nCy,Paxos\n")
-      expect run_command("explain c Flo").stdout == """
-        Private: for Flo
-        You have no place on any project that you chose.
-          Choice 1, Raft: It is full, and Lynch has reached their limit of 3 students across all their projects. Everyone they took was ranked above you.
-          Choice 2, Paxos: Lynch has reached their limit of 3 students across all their projects. Everyone they took was ranked above you.
+  course = CourseRows {
+    supervisors: ["Lynch,3"],
+    projects: ["Raft,Lynch,1,2", "Paxos,Lynch,1,2"],
+    choices: ["Ann,Raft", "Bo,Raft", "Cy,Paxos", "Flo,Raft,Paxos"],
+    rankings: ["Lynch,Ann,1", "Lynch,Bo,2", "Lynch,Cy,3", "Lynch,Flo,4"],
+    lottery: drawn(["Cy", "Bo", "Ann", "Flo"]),
+    published: ["Ann,Raft", "Cy,Paxos"],
+  }
 
-        """
-    },
-  )
+  with_course(course, () => {
+    expect run_command("explain c Flo").stdout == """
+      Private: for Flo
+      You have no place on any project that you chose.
+        Choice 1, Raft: It is full, and Lynch has reached their limit of 3 students across all their projects. Everyone they took was ranked above you.
+        Choice 2, Paxos: Lynch has reached their limit of 3 students across all their projects. Everyone they took was ranked above you.
+
+      """
+  })
 }
 
 test "a closed project's line says when its supervisor's limit leaves no room for it"
     with scenarios {
-  chosen = "Ann,Raft\nBo,Paxos\nCy,Paxos\n"
-  with_lynch_alone(
-    1,
-    "Raft,Lynch,1,1\nPaxos,Lynch,1,3\n",
-    chosen,
-    ["Ann,1", "Bo,2", "Cy,3"],
-    () => {
-      expect run_command("explain c Bo").stdout == """
-        Private: for Bo
-        You have no place on any project that you chose.
-          Choice 1, Paxos: It was closed, as its group was below the minimum of 1. Lynch's overall limit leaves too little room to run it.
+  course = CourseRows {
+    supervisors: ["Lynch,1"],
+    projects: ["Raft,Lynch,1,1", "Paxos,Lynch,1,3"],
+    choices: ["Ann,Raft", "Bo,Paxos", "Cy,Paxos"],
+    rankings: ["Lynch,Ann,1", "Lynch,Bo,2", "Lynch,Cy,3"],
+    lottery: drawn(["Cy", "Bo", "Ann"]),
+  }
 
-        """
-    },
-  )
+  with_course(course, () => {
+    expect run_command("explain c Bo").stdout == """
+      Private: for Bo
+      You have no place on any project that you chose.
+        Choice 1, Paxos: It was closed, as its group was below the minimum of 1. Lynch's overall limit leaves too little room to run it.
+
+      """
+  })
 }
 
 test "published places use up the room for a closed project, except the reader's own"
     with scenarios {
-  with_drawn_course(() => {
-    write_file("c/supervisors.csv", "supervisor,limit\nLynch,4\nLiskov,1\n")
-    write_file(
-      "c/projects.csv",
-      "project,supervisor,minimum,places\nRaft,Lynch,1,2\nPaxos,Lynch,3,3\nClocks,Liskov,2,2\n",
-    )
-    write_file(
-      "c/choices.csv",
-      "student,1,2\nAnn,Paxos,Raft\nBo,Raft\nCy,Paxos,Clocks\nDi,Clocks\n",
-    )
-    write_file(
-      "c/rankings.csv",
-      "supervisor,student,rank\nLynch,Ann,2\nLynch,Bo,3\nLynch,Cy,1\nLiskov,Cy,1\nLiskov,Di,2\n",
-    )
-    write_file("c/published.csv", "student,project\nAnn,Raft\nBo,Raft\n")
+  course = CourseRows {
+    supervisors: ["Lynch,4", "Liskov,1"],
+    projects: ["Raft,Lynch,1,2", "Paxos,Lynch,3,3", "Clocks,Liskov,2,2"],
+    choices: ["Ann,Paxos,Raft", "Bo,Raft", "Cy,Paxos,Clocks", "Di,Clocks"],
+    rankings: ["Lynch,Ann,2", "Lynch,Bo,3", "Lynch,Cy,1", "Liskov,Cy,1", "Liskov,Di,2"],
+    lottery: drawn(["Di", "Cy", "Bo", "Ann"]),
+    published: ["Ann,Raft", "Bo,Raft"],
+  }
+
+  with_course(course, () => {
     expect run_command("explain c") == CommandResult {
       stdout: """
         Private: for Ann
@@ -449,9 +339,13 @@ test "published places use up the room for a closed project, except the reader's
 }
 
 test "a student is found however their accent was typed" with scenarios {
-  with_course(() => {
-    write_file("c/choices.csv", "{choices}Émile\n")
-    record_lottery(["Ed", "Di", "Cy", "Bo", "Ann", "ÉMILE"])
+  course = CourseRows {
+    ..example,
+    choices: example.choices + ["Émile"],
+    lottery: drawn(["Ed", "Di", "Cy", "Bo", "Ann", "ÉMILE"]),
+  }
+
+  with_course(course, () => {
     expect run_command("explain c {each("émile", "E\u{301}mile")}").stdout
       == "Private: for Émile\nYou have no place, because you chose no projects.\n"
   })
@@ -468,18 +362,27 @@ test "a student who's listed again, typed a little differently, is refused" with
     ("İpek", "ipek"),
   )
 
-  with_course(() => {
-    write_file("c/choices.csv", "{choices}{name},Raft\n{again},Gossip\n")
+  course = CourseRows {
+    ..undrawn_example,
+    choices: example.choices + ["{name},Raft", "{again},Gossip"],
+  }
+
+  with_course(course, () => {
     expect run_command("draw c")
       == refusal(1, "choices.csv:8: the student \"{again}\" is listed twice")
   })
 }
 
 test "a student who types their apostrophe in two ways isn't published twice" with scenarios {
-  chosen = "O'Brien,Raft\nO‘Brien,Paxos\nAnn,Paxos\n"
-  ranks = ["O'Brien,1", "O‘Brien,1", "Ann,2"]
-  with_lynch_alone(2, "Raft,Lynch,1,1\nPaxos,Lynch,1,1\n", chosen, ranks, () => {
-    record_lottery(["O'Brien", "O‘Brien", "Ann"])
+  course = CourseRows {
+    supervisors: ["Lynch,2"],
+    projects: ["Raft,Lynch,1,1", "Paxos,Lynch,1,1"],
+    choices: ["O'Brien,Raft", "O‘Brien,Paxos", "Ann,Paxos"],
+    rankings: ["Lynch,O'Brien,1", "Lynch,O‘Brien,1", "Lynch,Ann,2"],
+    lottery: drawn(["O'Brien", "O‘Brien", "Ann"]),
+  }
+
+  with_course(course, () => {
     expect run_command("publish c")
       == refusal(1, `choices.csv:3: the student "O‘Brien" is listed twice`)
     expect read_file("c/published.csv") is none
@@ -488,13 +391,15 @@ test "a student who types their apostrophe in two ways isn't published twice" wi
 
 test "a student keeps their rank and turn, whichever apostrophe or hyphen a file has"
     with scenarios {
-  offered = "Two-Phase,Lynch,1,1\nRaft,Lynch,0,2\n"
-  chosen = "Anne-Marie O'Brien,Two-Phase,Raft\nBo,Two—Phase,Raft\n"
-  with_lynch_alone(3, offered, chosen, ["Anne‑Marie O`Brien,1", "Bo,1"], () => {
-    write_file(
-      "c/lottery.csv",
-      "kind,name\nstudent,Anne–Marie O´Brien\nstudent,Bo\nproject,Two−Phase\nproject,Raft\n",
-    )
+  course = CourseRows {
+    supervisors: ["Lynch,3"],
+    projects: ["Two-Phase,Lynch,1,1", "Raft,Lynch,0,2"],
+    choices: ["Anne-Marie O'Brien,Two-Phase,Raft", "Bo,Two—Phase,Raft"],
+    rankings: ["Lynch,Anne‑Marie O`Brien,1", "Lynch,Bo,1"],
+    lottery: ["student,Anne–Marie O´Brien", "student,Bo", "project,Two−Phase", "project,Raft"],
+  }
+
+  with_course(course, () => {
     expect run_command(`explain c "Anne‐Marie OʼBrien"`) == CommandResult {
       stdout: "Private: for Anne-Marie O'Brien\nYou have a place on Two-Phase with Lynch, your choice 1.\n",
     }
@@ -502,13 +407,20 @@ test "a student keeps their rank and turn, whichever apostrophe or hyphen a file
 }
 
 test "a saved file that has two spellings of one name is refused" with scenarios {
-  with_lynch_alone(2, "Raft,Lynch,0,2\n", "O'Brien,Raft\n", ["O'Brien,1"], () => {
-    record_lottery(["O'Brien", "O‘Brien"])
+  course = CourseRows {
+    supervisors: ["Lynch,2"],
+    projects: ["Raft,Lynch,0,2"],
+    choices: ["O'Brien,Raft"],
+    rankings: ["Lynch,O'Brien,1"],
+    lottery: drawn(["O'Brien", "O‘Brien"]),
+  }
+
+  with_course(course, () => {
     expect run_command(each("draw c", "publish c"))
       == refusal(1, `lottery.csv:7: the student "O‘Brien" is listed twice`)
 
-    record_lottery(["O'Brien"])
-    write_file("c/published.csv", "student,project\nO'Brien,Raft\nO‘Brien,Raft\n")
+    write_rows(:lottery, drawn(["O'Brien"]))
+    write_rows(:published, ["O'Brien,Raft", "O‘Brien,Raft"])
     expect run_command("publish c")
       == refusal(1, `published.csv:3: the student "O‘Brien" is listed twice`)
   })
@@ -519,66 +431,77 @@ test "a name is one student in every file and command, however it's typed" (rety
   set_time_limit(120s)
   name = each("Zoë-Ann Lee O'Neil", "İpek Işık", "Οδυσσέας Weiß", "山田 太郎")
   again = retyped(name, retypings)
-  with_course(() => {
-    write_file("c/choices.csv", "{choices}{name},Raft\n")
-    write_file("c/rankings.csv", "{rankings}Lynch,{again},1\n")
-    record_lottery(["Ed", "Di", "Cy", "Bo", "Ann", again])
+  course = CourseRows {
+    ..example,
+    choices: example.choices + ["{name},Raft"],
+    rankings: example.rankings + ["Lynch,{again},1"],
+    lottery: drawn(["Ed", "Di", "Cy", "Bo", "Ann", again]),
+  }
+
+  with_course(course, () => {
     expect run_command("draw c").stdout == "Added 0 students and 0 projects to lottery.csv.\n"
     expect run_command("explain c \"{again}\"").stdout
       == "Private: for {name}\nYou have a place on Raft with Lynch, your choice 1.\n"
 
-    write_file("c/choices.csv", "{choices}{name},Raft\n{again},Gossip\n")
+    write_rows(:choices, course.choices + ["{again},Gossip"])
     expect run_command("place c")
       == refusal(1, "choices.csv:8: the student \"{again}\" is listed twice")
   })
 }
 
 test "an explanation hides who else applied, their ranks and the order of closings" with scenarios {
-  with_course(() => {
-    record_lottery(["Flo", "Ed", "Di", "Cy", "Bo", "Ann"])
-    write_file("c/projects.csv", projects.replace("Paxos,Lynch,0", "Paxos,Lynch,2"))
+  course = CourseRows {
+    ..example,
+    projects: replaced(example.projects, "Paxos,Lynch,0", "Paxos,Lynch,2"),
+    lottery: drawn(["Flo", "Ed", "Di", "Cy", "Bo", "Ann"]),
+  }
+
+  with_course(course, () => {
     before = run_command("explain c Di")
     expect before.stdout.contains("Clocks: It was closed")
     expect run_command("place c").stdout.contains("order:\n  Paxos\n  Clocks\n")
 
     // Flo applies too. Lynch ranks her above Di, and Liskov forgets to rank her.
-    write_file("c/choices.csv", "{choices}Flo,Paxos,Gossip\n")
-    write_file("c/rankings.csv", rankings.replace("Lynch,Di,3", "Lynch,Flo,3\nLynch,Di,5"))
+    write_rows(:choices, example.choices + ["Flo,Paxos,Gossip"])
+    write_rows(:rankings, replaced(example.rankings, "Lynch,Di,3", "Lynch,Di,5") + ["Lynch,Flo,3"])
     expect run_command("place c").stdout.contains("order:\n  Clocks\n  Paxos\n")
     expect run_command("explain c Di") == before
   })
 }
 
 test "each student's letter is saved in a file of its own" with scenarios {
-  with_drawn_course(() => {
-    expect run_command("place c --letters out") == CommandResult { stdout: expected_groups }
-    for (name, body) in letters {
-      expect read_file("out/{name}.txt") == "Private: for {name}\n{body}"
-    }
+  with_course(example, () => {
+    expect run_command("place c --letters out") == CommandResult { stdout: example_groups }
+    for name, text in example_letters { expect read_file("out/{name}.txt") == text }
   })
 }
 
 test "letters never go into a folder that's already there" with scenarios {
-  with_drawn_course(() => {
+  with_course(example, () => {
     expect run_command("place c --letters c")
       == refusal(2, "the letters weren't saved: c: it already exists")
-    expect read_file("c/choices.csv") == choices and read_file("c/Ann.txt") is none
+    expect read_file("c/choices.csv") == file_of(:choices, example.choices)
+    expect read_file("c/Ann.txt") is none
   })
 }
 
 test "whatever fails, all the letters are saved or none" with scenarios {
   set_time_limit(120s)
-  with_drawn_course(() => check_all_or_nothing("place c --letters out"))
+  with_course(example, () => check_all_or_nothing("place c --letters out"))
 }
 
 test "two runs at once don't mix their letters" with scenarios {
-  with_drawn_course(() => check_concurrent("place c --letters out", "place c --letters out"))
+  with_course(example, () => check_concurrent("place c --letters out", "place c --letters out"))
 }
 
 test "a withdrawn student has no turn, place, letter or count" with scenarios {
-  with_course(() => {
-    write_file("c/withdrawn.csv", "student\nAnn\n")
-    write_file("c/rankings.csv", rankings.replace("Lynch,Ann,1\n", ""))
+  course = CourseRows {
+    ..undrawn_example,
+    rankings: example.rankings.filter(row => row != "Lynch,Ann,1"),
+    withdrawn: ["Ann"],
+  }
+
+  with_course(course, () => {
     expect run_command("draw c").stdout == "Added 4 students and 4 projects to lottery.csv.\n"
     result = run_command("place c --letters out")
     expect result.stderr == "" and result.stdout.ends_with("Placed 2 of 4 students.\n")
@@ -590,7 +513,7 @@ test "a withdrawn student has no turn, place, letter or count" with scenarios {
 
 test "an optional file that can't be read isn't taken to be missing" with scenarios {
   path = each("c/withdrawn.csv", "c/published.csv")
-  with_drawn_course(() => {
+  with_course(example, () => {
     write_file(path, concat(["student\nZo", [0xeb], "\n"]))
     expect run_command(each("place c", "publish c"))
       == refusal(2, "\"{path}\": it isn't UTF-8 text")
@@ -604,7 +527,7 @@ fn make_link(at: Path, target: Path) {
 }
 
 test "a withdrawn student isn't published when the link to withdrawn.csv breaks" with scenarios {
-  with_drawn_course(() => {
+  with_course(example, () => {
     write_file("c/left.csv", "student\nAnn\n")
     make_link("c/withdrawn.csv", "left.csv")
     expect run_command("place c").stdout.contains("Raft (Lynch): 2 of 2 places\n  Bo\n  Cy\n")
@@ -615,21 +538,9 @@ test "a withdrawn student isn't published when the link to withdrawn.csv breaks"
   })
 }
 
-const first_round = "student,project\nAnn,Raft\nBo,Gossip\nCy,Raft\nDi,Gossip\n"
-const not_published = "placement: this shows a place that isn't published yet\n"
-
-fn with_published_course(scene: fn()) {
-  with_course(() => {
-    record_lottery(["Di", "Cy", "Ed", "Ann", "Bo", "Flo"])
-    write_file("c/published.csv", first_round)
-    scene()
-  })
-}
-
 // Runs a test's commands on a course that has every file, once this one has become c/moved.csv.
 fn with_file_moved(sheet: Sheet, scene: fn()) {
-  with_published_course(() => {
-    write_file("c/withdrawn.csv", "student\nAnn\n")
+  with_course(CourseRows { ..published_example, withdrawn: ["Ann"] }, () => {
     path = "c/{sheet.file_name()}"
     write_file("c/moved.csv", read_file(path) else panic("the course has no such file"))
     remove_file(path)
@@ -674,15 +585,8 @@ test "a link that works is read as its file would be" with scenarios {
   })
 }
 
-// Flo arrives late, and Lynch ranks her as high as anyone.
-fn add_flo() {
-  write_file("c/choices.csv", "{choices}Flo,Raft,Paxos,Gossip\n")
-  write_file("c/rankings.csv", "{rankings}Lynch,Flo,1\nLiskov,Flo,2\n")
-}
-
 test "the room that a withdrawal frees goes to a student without a published place" with scenarios {
-  with_published_course(() => {
-    write_file("c/withdrawn.csv", "student\nAnn\n")
+  with_course(CourseRows { ..published_example, withdrawn: ["Ann"] }, () => {
     result = run_command("explain c")
     expect result.exit_code == 0 and result.stderr == not_published
     expect result.stdout == """
@@ -707,9 +611,8 @@ test "the room that a withdrawal frees goes to a student without a published pla
 
 test "a late student is told that published places are kept, and no other letter changes"
     with scenarios {
-  with_published_course(() => {
-    add_flo()
-    earlier = letters.map(((name, body)) => "Private: for {name}\n{body}\n").join("")
+  with_course(example_with_late_flo, () => {
+    earlier = example_letters.values().join("\n") + "\n"
     result = run_command("explain c")
     expect result.exit_code == 0 and result.stderr == not_published
     expect result.stdout == earlier + """
@@ -723,10 +626,14 @@ test "a late student is told that published places are kept, and no other letter
 }
 
 test "a closed project may run in a later round, and a short one says so" with scenarios {
-  with_published_course(() => {
-    write_file("c/withdrawn.csv", "student\nDi\n")
-    write_file("c/choices.csv", choices.replace("Paxos,Raft", "Paxos,Raft,Clocks\nFlo,Clocks"))
-    write_file("c/rankings.csv", "{rankings}Liskov,Ed,2\nLiskov,Flo,3\n")
+  course = CourseRows {
+    ..published_example,
+    choices: replaced(example.choices, "Ed,Paxos,Raft", "Ed,Paxos,Raft,Clocks") + ["Flo,Clocks"],
+    rankings: example.rankings + ["Liskov,Ed,2", "Liskov,Flo,3"],
+    withdrawn: ["Di"],
+  }
+
+  with_course(course, () => {
     expect run_command("place c").stdout == """
       Clocks (Liskov): 2 of 2 places
         Ed
@@ -744,35 +651,28 @@ test "a closed project may run in a later round, and a short one says so" with s
       Placed 5 of 5 students.
 
       """
-    expect read_file("c/published.csv") == first_round
+    expect read_file("c/published.csv") == file_of(:published, first_round)
   })
 }
 
 test "publishing does what placing does, and saves the places" with scenarios {
-  with_drawn_course(() => {
-    expect run_command("publish c --letters out") == CommandResult { stdout: expected_groups }
-    expect read_file("c/published.csv") == first_round
-    for (name, body) in letters {
-      expect read_file("out/{name}.txt") == "Private: for {name}\n{body}"
-    }
+  with_course(example, () => {
+    expect run_command("publish c --letters out") == CommandResult { stdout: example_groups }
+    expect read_file("c/published.csv") == file_of(:published, first_round)
+    for name, text in example_letters { expect read_file("out/{name}.txt") == text }
   })
 }
 
 test "explain warns of a place that only the next round would give" with scenarios {
-  with_drawn_course(() => {
-    write_file("c/supervisors.csv", "supervisor,limit\nLynch,6\nLiskov,1\n")
-    write_file(
-      "c/projects.csv",
-      "project,supervisor,minimum,places\nRaft,Lynch,3,3\nPaxos,Lynch,3,3\nGossip,Liskov,1,1\n",
-    )
-    write_file(
-      "c/choices.csv",
-      "student,1,2\nAnn,Raft,Paxos\nBo,Raft,Paxos\nCy,Paxos\nDi,Gossip,Raft\n",
-    )
-    write_file(
-      "c/rankings.csv",
-      "supervisor,student,rank\nLynch,Ann,1\nLynch,Bo,1\nLynch,Cy,1\nLynch,Di,1\nLiskov,Di,1\n",
-    )
+  course = CourseRows {
+    supervisors: ["Lynch,6", "Liskov,1"],
+    projects: ["Raft,Lynch,3,3", "Paxos,Lynch,3,3", "Gossip,Liskov,1,1"],
+    choices: ["Ann,Raft,Paxos", "Bo,Raft,Paxos", "Cy,Paxos", "Di,Gossip,Raft"],
+    rankings: ["Lynch,Ann,1", "Lynch,Bo,1", "Lynch,Cy,1", "Lynch,Di,1", "Liskov,Di,1"],
+    lottery: drawn(["Di", "Cy", "Bo", "Ann"]),
+  }
+
+  with_course(course, () => {
     expect run_command("publish c") == CommandResult {
       stdout: """
         Gossip (Liskov): 1 of 1 place
@@ -820,10 +720,10 @@ fn places_given(printed: Str) -> List<Text> {
 test "only explain warns, and just if it shows a place that published.csv lacks" (kept: [Bool; 4]?)
     with scenarios {
   set_time_limit(120s)
-  with_drawn_course(() => {
+  with_course(example, () => {
     var rows = List<Text>()
     if kept is some(is_kept) {
-      for at, row in first_round.lines()[1..] {
+      for at, row in first_round {
         if is_kept[at] { rows.push(row) }
       }
 
@@ -844,10 +744,14 @@ test "only explain warns, and just if it shows a place that published.csv lacks"
 }
 
 test "publishing again keeps the edited places, and drops only those who withdrew" with scenarios {
-  with_published_course(() => {
+  course = CourseRows {
+    ..published_example,
+    rankings: example.rankings.filter(row => row != "Lynch,Ed,4"),
+    withdrawn: ["Ann"],
+  }
+
+  with_course(course, () => {
     write_file("c/published.csv", "\u{feff}Student,Project,why\r\nED,raft,promised\r\nAnn,Raft\r\n")
-    write_file("c/withdrawn.csv", "student\nAnn\n")
-    write_file("c/rankings.csv", rankings.replace("Lynch,Ed,4\n", ""))
     preview = run_command("place c")
     expect preview.stderr != "" and run_command("publish c") == preview
     expect read_file("c/published.csv")
@@ -856,75 +760,70 @@ test "publishing again keeps the edited places, and drops only those who withdre
 }
 
 test "nothing is published if the course or the letters fail" with scenarios {
-  with_drawn_course(() => {
+  with_course(example, () => {
     expect run_command("publish c --letters c")
       == refusal(2, "the letters weren't saved: c: it already exists")
     expect read_file("c/published.csv") is none
 
-    write_file("c/published.csv", "{first_round}Ed,Paxos\n")
+    write_rows(:published, first_round + ["Ed,Paxos"])
     expect run_command("publish c --letters out")
       == refusal(1, "published.csv:6: this goes beyond Lynch's limit of 2")
-    expect read_file("c/published.csv") == "{first_round}Ed,Paxos\n"
+    expect read_file("c/published.csv") == file_of(:published, first_round + ["Ed,Paxos"])
     expect read_file("out/Ann.txt") is none
   })
 }
 
 test "whatever fails, the published places are the old ones or the new ones" with scenarios {
-  is_first_round = each(true, false)
-  with_drawn_course(() => {
-    if not is_first_round { write_file("c/published.csv", "student,project\nEd,Raft\n") }
-    check_all_or_nothing("publish c")
-  })
+  published: List<Text>? = each(none, ["Ed,Raft"])
+  with_course(CourseRows { ..example, published }, () => check_all_or_nothing("publish c"))
 }
 
 test "two runs that publish at once act as if one ran after the other" with scenarios {
   set_time_limit(120s)
-  with_drawn_course(() => check_concurrent("publish c --letters one", "publish c --letters two"))
+  with_course(example, () => check_concurrent("publish c --letters one", "publish c --letters two"))
 }
 
 test "an edit that's made while publishing isn't overwritten"
     with Fs, Disk, FileInfo, FileControl = system.FakeDisk.new() {
-  edited = "{first_round}Flo,Gossip\n"
+  text = file_of(:published, first_round)
+  edited = "{text}Flo,Gossip\n"
   io.make_folders("c")
   io.save("c/published.csv", edited)
-  earlier: Text? = each(none, first_round)
-  expect save_published("c", earlier, first_round) fails io.Error { reason: :changed, .. }
+  earlier: Text? = each(none, text)
+  expect save_published("c", earlier, text) fails io.Error { reason: :changed, .. }
   expect io.read_text("c/published.csv") == edited
 }
 
 test "an unknown name in withdrawn.csv stops every command" with scenarios {
-  with_published_course(() => {
-    write_file("c/withdrawn.csv", "student\nAnn\nAnne\n")
+  with_course(CourseRows { ..published_example, withdrawn: ["Ann", "Anne"] }, () => {
     expect run_command("{each("draw", "place", "publish", "explain", "vacancies")} c")
       == refusal(1, `withdrawn.csv:3: there's no student called "Anne"`)
   })
 }
 
 test "vacancies are the room that the next round would leave" with scenarios {
-  with_published_course(() => {
-    write_file("c/withdrawn.csv", "student\nAnn\n")
+  with_course(CourseRows { ..published_example, withdrawn: ["Ann"] }, () => {
     expect run_command("vacancies c") == CommandResult {
       stdout: "Liskov can take 2 more:\n  Clocks: 2 free, needs 2 to run\n  Gossip: 1 free\n",
     }
 
-    expect read_file("c/published.csv") == first_round
+    expect read_file("c/published.csv") == file_of(:published, first_round)
   })
 }
 
 test "a full course has no vacancies" with scenarios {
-  with_published_course(() => {
-    add_flo()
-    write_file("c/published.csv", "{first_round}Flo,Gossip\n")
+  course = CourseRows { ..example_with_late_flo, published: first_round + ["Flo,Gossip"] }
+  with_course(course, () => {
     expect run_command("vacancies c") == CommandResult { stdout: "No vacancies.\n" }
   })
 }
 
 test "vacancies are in order of names, and need the lottery" with scenarios {
-  with_course(() => {
-    write_file("c/supervisors.csv", "supervisor,limit\nLynch,6\nliskov,2\n")
+  course = CourseRows { ..undrawn_example, supervisors: ["Lynch,6", "liskov,2"] }
+  with_course(course, () => {
     expect run_command("vacancies c") == run_command("place c")
-    record_lottery(["Ed", "Di", "Cy", "Bo", "Ann"])
-    write_file("c/withdrawn.csv", "student\nBo\nCy\nDi\n")
+    write_rows(:lottery, drawn(["Ed", "Di", "Cy", "Bo", "Ann"]))
+    write_rows(:withdrawn, ["Bo", "Cy", "Di"])
     expect run_command("vacancies c").stdout == """
       liskov can take 2 more:
         Clocks: 2 free, needs 2 to run
