@@ -1,69 +1,14 @@
 // These tests run the real main on a simulated machine.
 import file_details
 import server/scenarios {
-  CommandResult, check_all_or_nothing, check_concurrent, main_host, remove_file, read_file,
-  read_file_bytes, run_command, write_file,
+  CommandResult, check_all_or_nothing, check_concurrent, main_host, read_file, remove_file,
+  run_command, write_file,
 }
 import ./retyping { Retypings, retyped }
 import ./scenes {
   CourseRows, drawn, example, example_groups, example_letters, example_with_late_flo, file_of,
   first_round, not_published, published_example, refusal, replaced, undrawn_example, with_course,
   write_rows,
-}
-
-fn saved_lottery() -> Text { read_file("c/lottery.csv") else panic("there's no lottery") }
-
-test "the lottery is drawn once, and later only added to" with scenarios {
-  with_course(undrawn_example, () => {
-    expect run_command("draw c")
-      == CommandResult { stdout: "Added 5 students and 4 projects to lottery.csv.\n" }
-    first = saved_lottery()
-    expect run_command("draw c").stdout == "Added 0 students and 0 projects to lottery.csv.\n"
-    expect saved_lottery() == first
-
-    write_rows(:choices, example.choices + ["Flo,Raft"])
-    expect run_command("draw c").stdout == "Added 1 student and 0 projects to lottery.csv.\n"
-    expect read_lottery(saved_lottery()).students == read_lottery(first).students + ["Flo"]
-  })
-}
-
-test "a damaged lottery isn't drawn afresh" with scenarios {
-  with_course(undrawn_example, () => {
-    write_file("c/lottery.csv", "")
-    expect run_command("draw c")
-      == refusal(1, "lottery.csv:1: the header has to begin with kind,name")
-    expect saved_lottery() == ""
-  })
-}
-
-test "a lottery that isn't UTF-8 is left as it was" with scenarios {
-  with_course(undrawn_example, () => {
-    latin1 = concat(["kind,name\nstudent,Zo", [0xeb], "\n"])
-    write_file("c/lottery.csv", latin1)
-    expect run_command("draw c") == refusal(2, `"c/lottery.csv": it isn't UTF-8 text`)
-    expect read_file_bytes("c/lottery.csv") == latin1
-  })
-}
-
-// A lone newcomer has only one possible turn, so that the outcomes of different runs can be
-// compared.
-fn draw_then_add_a_student() {
-  expect run_command("draw c").exit_code == 0
-  write_rows(:choices, example.choices + ["Flo,Raft"])
-}
-
-test "two draws at once act as if one ran after the other" with scenarios {
-  with_course(undrawn_example, () => {
-    draw_then_add_a_student()
-    check_concurrent("draw c", "draw c")
-  })
-}
-
-test "whatever fails, the lottery is the old one or the new one" with scenarios {
-  with_course(undrawn_example, () => {
-    draw_then_add_a_student()
-    check_all_or_nothing("draw c")
-  })
 }
 
 test "a mistake exits with 1, and a file that can't be read with 2" with scenarios {
@@ -101,62 +46,6 @@ test "choices aren't read backwards if their headings' digits aren't ASCII" with
     expect run_command("explain c Ann") == CommandResult {
       stdout: "Private: for Ann\nYou have a place on Paxos with Lynch, your choice 1.\n",
     }
-  })
-}
-
-test "the groups are printed" with scenarios {
-  with_course(example, () => {
-    expect run_command("place c") == CommandResult { stdout: example_groups }
-  })
-}
-
-test "the recorded lottery decides who wins a tie" with scenarios {
-  course = CourseRows { ..example, lottery: drawn(["Ed", "Di", "Bo", "Cy", "Ann"]) }
-  with_course(course, () => {
-    expect run_command("place c").stdout.contains("Raft (Lynch): 2 of 2 places\n  Ann\n  Bo\n")
-  })
-}
-
-test "nobody is placed until everyone is in the lottery" with scenarios {
-  with_course(undrawn_example, () => {
-    expect run_command("place c")
-      == refusal(1, "there's no lottery.csv yet, so run the draw command first")
-    write_rows(:lottery, drawn(["Ed", "Di", "Bo", "Ann"]))
-    expect run_command("place c")
-      == refusal(1, `"Cy" isn't in lottery.csv, so run the draw command again`)
-  })
-}
-
-test "an unranked applicant comes last, with a warning" with scenarios {
-  course = CourseRows { ..example, rankings: example.rankings.filter(row => row != "Lynch,Ann,1") }
-  with_course(course, () => {
-    result = run_command("place c")
-    expect result.stderr == "placement: Lynch hasn't ranked 1 applicant, who comes last\n"
-    expect result.stdout.contains("Raft (Lynch): 2 of 2 places\n  Bo\n  Cy\n")
-  })
-}
-
-test "each supervisor who left applicants unranked is named" with scenarios {
-  course = CourseRows { ..example, rankings: [] }
-  with_course(course, () => {
-    expect run_command("place c").stderr == """
-      placement: Lynch hasn't ranked 5 applicants, who come last
-      placement: Liskov hasn't ranked 4 applicants, who come last
-
-      """
-  })
-}
-
-test "groups and their members are in order of names, whatever their case" with scenarios {
-  course = CourseRows {
-    ..example,
-    projects: replaced(example.projects, "Gossip", "gossip"),
-    choices: replaced(example.choices, "Bo", "bo"),
-  }
-
-  with_course(course, () => {
-    expect run_command("place c").stdout
-      == example_groups.replace("Gossip", "gossip").replace("Bo", "bo")
   })
 }
 
@@ -798,40 +687,5 @@ test "an unknown name in withdrawn.csv stops every command" with scenarios {
   with_course(CourseRows { ..published_example, withdrawn: ["Ann", "Anne"] }, () => {
     expect run_command("{each("draw", "place", "publish", "explain", "vacancies")} c")
       == refusal(1, `withdrawn.csv:3: there's no student called "Anne"`)
-  })
-}
-
-test "vacancies are the room that the next round would leave" with scenarios {
-  with_course(CourseRows { ..published_example, withdrawn: ["Ann"] }, () => {
-    expect run_command("vacancies c") == CommandResult {
-      stdout: "Liskov can take 2 more:\n  Clocks: 2 free, needs 2 to run\n  Gossip: 1 free\n",
-    }
-
-    expect read_file("c/published.csv") == file_of(:published, first_round)
-  })
-}
-
-test "a full course has no vacancies" with scenarios {
-  course = CourseRows { ..example_with_late_flo, published: first_round + ["Flo,Gossip"] }
-  with_course(course, () => {
-    expect run_command("vacancies c") == CommandResult { stdout: "No vacancies.\n" }
-  })
-}
-
-test "vacancies are in order of names, and need the lottery" with scenarios {
-  course = CourseRows { ..undrawn_example, supervisors: ["Lynch,6", "liskov,2"] }
-  with_course(course, () => {
-    expect run_command("vacancies c") == run_command("place c")
-    write_rows(:lottery, drawn(["Ed", "Di", "Cy", "Bo", "Ann"]))
-    write_rows(:withdrawn, ["Bo", "Cy", "Di"])
-    expect run_command("vacancies c").stdout == """
-      liskov can take 2 more:
-        Clocks: 2 free, needs 2 to run
-        Gossip: 2 free, needs 2 to run
-      Lynch can take 4 more:
-        Paxos: 1 free
-        Raft: 1 free
-
-      """
   })
 }

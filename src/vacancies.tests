@@ -1,5 +1,10 @@
+import server/scenarios { CommandResult, read_file, run_command }
 import ./rounds { place_round }
 import ./samples { course_of }
+import ./scenes {
+  CourseRows, drawn, example_with_late_flo, file_of, first_round, published_example,
+  undrawn_example, with_course, write_rows,
+}
 
 fn report_of(course: Course) -> Text { vacancies_report(course, place_round(course)) }
 
@@ -22,4 +27,39 @@ test "a short project with a published member is open, so it needs nobody" {
 
 test "a supervisor with room but nothing to list is left out" {
   expect report_of(course_of([(5, [1]), (5, [1])], [(0, 0, 1)], [[0]])) == "No vacancies.\n"
+}
+
+test "vacancies are the room that the next round would leave" with scenarios {
+  with_course(CourseRows { ..published_example, withdrawn: ["Ann"] }, () => {
+    expect run_command("vacancies c") == CommandResult {
+      stdout: "Liskov can take 2 more:\n  Clocks: 2 free, needs 2 to run\n  Gossip: 1 free\n",
+    }
+
+    expect read_file("c/published.csv") == file_of(:published, first_round)
+  })
+}
+
+test "a full course has no vacancies" with scenarios {
+  course = CourseRows { ..example_with_late_flo, published: first_round + ["Flo,Gossip"] }
+  with_course(course, () => {
+    expect run_command("vacancies c") == CommandResult { stdout: "No vacancies.\n" }
+  })
+}
+
+test "vacancies are in order of names, and need the lottery" with scenarios {
+  course = CourseRows { ..undrawn_example, supervisors: ["Lynch,6", "liskov,2"] }
+  with_course(course, () => {
+    expect run_command("vacancies c") == run_command("place c")
+    write_rows(:lottery, drawn(["Ed", "Di", "Cy", "Bo", "Ann"]))
+    write_rows(:withdrawn, ["Bo", "Cy", "Di"])
+    expect run_command("vacancies c").stdout == """
+      liskov can take 2 more:
+        Clocks: 2 free, needs 2 to run
+        Gossip: 2 free, needs 2 to run
+      Lynch can take 4 more:
+        Paxos: 1 free
+        Raft: 1 free
+
+      """
+  })
 }
