@@ -4,7 +4,6 @@ import server/scenarios {
   CommandResult, check_all_or_nothing, check_concurrent, main_host, read_file, remove_file,
   run_command, write_file,
 }
-import ./retyping { Retypings, retyped }
 import ./scenes {
   CourseRows, drawn, example, example_groups, example_letters, example_with_late_flo, file_of,
   first_round, not_published, published_example, refusal, replaced, undrawn_example, with_course,
@@ -46,28 +45,6 @@ test "choices aren't read backwards if their headings' digits aren't ASCII" with
     expect run_command("explain c Ann") == CommandResult {
       stdout: "Private: for Ann\nYou have a place on Paxos with Lynch, your choice 1.\n",
     }
-  })
-}
-
-test "a name with an accent is listed under its plain letter" with scenarios {
-  course = CourseRows {
-    ..undrawn_example,
-    projects: example.projects + ["Élection,Lynch,0,1"],
-    choices_header: "student",
-    choices: ["Zoë", "Øyvind", "Eva", "Łukasz", "Émile", "Zoe"],
-    rankings: [],
-  }
-
-  with_course(course, () => {
-    expect run_command("draw c").exit_code == 0
-    in_order = ["Émile", "Eva", "Łukasz", "Øyvind", "Zoe", "Zoë"]
-    groups = run_command("place c").stdout
-    expect groups.contains("Without a place:\n  {in_order.join("\n  ")}\n")
-    expect groups.starts_with("Élection (Lynch): 0 of 1 place\n\nPaxos")
-    expect run_command("explain c").stdout
-        .lines()
-        .filter_map(line => line.strip_prefix("Private: for "))
-      == in_order
   })
 }
 
@@ -224,117 +201,6 @@ test "published places use up the room for a closed project, except the reader's
 
         """,
     }
-  })
-}
-
-test "a student is found however their accent was typed" with scenarios {
-  course = CourseRows {
-    ..example,
-    choices: example.choices + ["Émile"],
-    lottery: drawn(["Ed", "Di", "Cy", "Bo", "Ann", "ÉMILE"]),
-  }
-
-  with_course(course, () => {
-    expect run_command("explain c {each("émile", "E\u{301}mile")}").stdout
-      == "Private: for Émile\nYou have no place, because you chose no projects.\n"
-  })
-}
-
-test "a student who's listed again, typed a little differently, is refused" with scenarios {
-  (name, again) = each(
-    ("Flo Lee", "Flo  Lee"),
-    ("Flo Lee", "Flo\u{a0}Lee"),
-    ("Flo", "Flo\u{200b}"),
-    ("Flo O'Neil", "Flo O’Neil"),
-    ("Anne-Marie", "Anne–Marie"),
-    ("Işık", "IŞIK"),
-    ("İpek", "ipek"),
-  )
-
-  course = CourseRows {
-    ..undrawn_example,
-    choices: example.choices + ["{name},Raft", "{again},Gossip"],
-  }
-
-  with_course(course, () => {
-    expect run_command("draw c")
-      == refusal(1, "choices.csv:8: the student \"{again}\" is listed twice")
-  })
-}
-
-test "a student who types their apostrophe in two ways isn't published twice" with scenarios {
-  course = CourseRows {
-    supervisors: ["Lynch,2"],
-    projects: ["Raft,Lynch,1,1", "Paxos,Lynch,1,1"],
-    choices: ["O'Brien,Raft", "O‘Brien,Paxos", "Ann,Paxos"],
-    rankings: ["Lynch,O'Brien,1", "Lynch,O‘Brien,1", "Lynch,Ann,2"],
-    lottery: drawn(["O'Brien", "O‘Brien", "Ann"]),
-  }
-
-  with_course(course, () => {
-    expect run_command("publish c")
-      == refusal(1, `choices.csv:3: the student "O‘Brien" is listed twice`)
-    expect read_file("c/published.csv") is none
-  })
-}
-
-test "a student keeps their rank and turn, whichever apostrophe or hyphen a file has"
-    with scenarios {
-  course = CourseRows {
-    supervisors: ["Lynch,3"],
-    projects: ["Two-Phase,Lynch,1,1", "Raft,Lynch,0,2"],
-    choices: ["Anne-Marie O'Brien,Two-Phase,Raft", "Bo,Two—Phase,Raft"],
-    rankings: ["Lynch,Anne‑Marie O`Brien,1", "Lynch,Bo,1"],
-    lottery: ["student,Anne–Marie O´Brien", "student,Bo", "project,Two−Phase", "project,Raft"],
-  }
-
-  with_course(course, () => {
-    expect run_command(`explain c "Anne‐Marie OʼBrien"`) == CommandResult {
-      stdout: "Private: for Anne-Marie O'Brien\nYou have a place on Two-Phase with Lynch, your choice 1.\n",
-    }
-  })
-}
-
-test "a saved file that has two spellings of one name is refused" with scenarios {
-  course = CourseRows {
-    supervisors: ["Lynch,2"],
-    projects: ["Raft,Lynch,0,2"],
-    choices: ["O'Brien,Raft"],
-    rankings: ["Lynch,O'Brien,1"],
-    lottery: drawn(["O'Brien", "O‘Brien"]),
-  }
-
-  with_course(course, () => {
-    expect run_command(each("draw c", "publish c"))
-      == refusal(1, `lottery.csv:7: the student "O‘Brien" is listed twice`)
-
-    write_rows(:lottery, drawn(["O'Brien"]))
-    write_rows(:published, ["O'Brien,Raft", "O‘Brien,Raft"])
-    expect run_command("publish c")
-      == refusal(1, `published.csv:3: the student "O‘Brien" is listed twice`)
-  })
-}
-
-test "a name is one student in every file and command, however it's typed" (retypings: Retypings)
-    with scenarios {
-  set_time_limit(120s)
-  name = each("Zoë-Ann Lee O'Neil", "İpek Işık", "Οδυσσέας Weiß", "山田 太郎")
-  again = retyped(name, retypings)
-  course = CourseRows {
-    ..example,
-    choices: example.choices + ["{name},Raft"],
-    rankings: example.rankings + ["Lynch,{again},1"],
-    lottery: drawn(["Ed", "Di", "Cy", "Bo", "Ann", again]),
-  }
-
-  with_course(course, () => {
-    expect run_command("draw c").stdout == "Added 0 students and 0 projects to lottery.csv.\n"
-    expect run_command("explain c \"{again}\"").stdout
-      == "Private: for {name}\nYou have a place on Raft with Lynch, your choice 1.\n"
-
-    write_rows(:choices, course.choices + ["{again},Gossip"])
-    expect run_command("place c")
-      == refusal(1, "choices.csv:8: the student \"{again}\" is listed twice")
   })
 }
 

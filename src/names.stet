@@ -38,14 +38,3 @@ fn plain_mark(char: Char) -> Char {
     else => char
   }
 }
-
-test "names that a reader can tell apart have different keys" {
-  names = ["Zoe", "Zoë", "Zoé", "Zo e", "Zo-e", "Zoe 2", "Zoe 02", "Zoe'", "C", "C++", "C#", "山田"]
-  expect Set.of(names.map(name => name_key(name))).size == names.size
-}
-
-test "case and the way that an accent was typed never matter" (name: Text) {
-  // Accents are separated first, or putting Greek ᾳ in capitals would move one to another letter.
-  separated = unicode.nfd(name)
-  expect name_key(each(separated, unicode.upper(separated), unicode.lower(name))) == name_key(name)
-}

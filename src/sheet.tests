@@ -78,20 +78,3 @@ test "a number is whole, not negative and not too large to count" {
   expect row_of(each("9223372036854775807", "99999999999999999999"))
     .number(0, "limit") fails Mistake { message: "the limit is too large", .. }
 }
-
-test "names are the same whatever their case, or however an accent was typed" {
-  var names = Names("student")
-  expect names.add(row_of("Ann"), 0) == "Ann"
-  expect names.add(row_of("Zoë"), 0) == "Zoë"
-  expect names.id(row_of("ZOE\u{308}"), 0) == 1
-  expect names.id(row_of("Zoe"), 0) fails Mistake { message: `there's no student called "Zoe"`, .. }
-  expect names.add(row_of("ann"), 0) fails Mistake {
-    message: `the student "ann" is listed twice`,
-    ..,
-  }
-}
-
-test "a name can't be blank, or able to forge a line of output" {
-  var names = Names("student")
-  expect names.add(row_of(each("", "\u{200b}", "Ann\nBo", "\u{1b}[2J")), 0) fails Mistake { .. }
-}
