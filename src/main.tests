@@ -19,35 +19,6 @@ test "a mistake exits with 1, and a file that can't be read with 2" with scenari
   })
 }
 
-test "choices whose headings are out of order aren't read as best first" with scenarios {
-  course = CourseRows { ..example, choices_header: "student,3,2,1" }
-  with_course(course, () => {
-    expect run_command("explain c Di")
-      == refusal(1, `choices.csv:1: the column "2" has to come before "3"`)
-  })
-}
-
-test "choices aren't read backwards if their headings' digits aren't ASCII" with scenarios {
-  (second, first) = each(("第２希望", "第１希望"), ("٢", "١"))
-  course = CourseRows {
-    ..example,
-    choices_header: "student,{second},{first}",
-    choices: ["Ann,Paxos,Raft"],
-    rankings: ["Lynch,Ann,1"],
-  }
-
-  with_course(course, () => {
-    expect run_command("publish c")
-      == refusal(1, "choices.csv:1: the column \"{first}\" has to come before \"{second}\"")
-    expect read_file("c/published.csv") is none
-
-    write_file("c/choices.csv", "student,٩,١٠\nAnn,Paxos,Raft\n")
-    expect run_command("explain c Ann") == CommandResult {
-      stdout: "Private: for Ann\nYou have a place on Paxos with Lynch, your choice 1.\n",
-    }
-  })
-}
-
 test "explanations are printed for one student or for all" with scenarios {
   with_course(example, () => {
     for name, text in example_letters {
@@ -249,23 +220,6 @@ test "two runs at once don't mix their letters" with scenarios {
   with_course(example, () => check_concurrent("place c --letters out", "place c --letters out"))
 }
 
-test "a withdrawn student has no turn, place, letter or count" with scenarios {
-  course = CourseRows {
-    ..undrawn_example,
-    rankings: example.rankings.filter(row => row != "Lynch,Ann,1"),
-    withdrawn: ["Ann"],
-  }
-
-  with_course(course, () => {
-    expect run_command("draw c").stdout == "Added 4 students and 4 projects to lottery.csv.\n"
-    result = run_command("place c --letters out")
-    expect result.stderr == "" and result.stdout.ends_with("Placed 2 of 4 students.\n")
-    expect not result.stdout.contains("Ann") and not run_command("explain c").stdout.contains("Ann")
-    expect read_file("out/Ann.txt") is none and read_file("out/Bo.txt") is not none
-    expect run_command("explain c Ann") == refusal(1, `there's no student called "Ann"`)
-  })
-}
-
 test "an optional file that can't be read isn't taken to be missing" with scenarios {
   path = each("c/withdrawn.csv", "c/published.csv")
   with_course(example, () => {
@@ -337,30 +291,6 @@ test "a link that works is read as its file would be" with scenarios {
     make_link(path_of("c", sheet), "moved.csv")
     expect run_command("explain c Bo").stdout
       .ends_with("Raft: You are keeping your published place.\n")
-  })
-}
-
-test "the room that a withdrawal frees goes to a student without a published place" with scenarios {
-  with_course(CourseRows { ..published_example, withdrawn: ["Ann"] }, () => {
-    result = run_command("explain c")
-    expect result.exit_code == 0 and result.stderr == not_published
-    expect result.stdout == """
-      Private: for Bo
-      You have a place on Gossip with Liskov, your choice 2.
-        Choice 1, Raft: You are keeping your published place.
-
-      Private: for Cy
-      You have a place on Raft with Lynch, your choice 1.
-
-      Private: for Di
-      You have a place on Gossip with Liskov, your choice 3.
-        Choice 1, Clocks: It was closed, as its group was below the minimum of 2.
-        Choice 2, Raft: You are keeping your published place.
-
-      Private: for Ed
-      You have a place on Paxos with Lynch, your choice 1.
-
-      """
   })
 }
 
@@ -547,11 +477,4 @@ test "an edit that's made while publishing isn't overwritten"
   earlier: Text? = each(none, text)
   expect save_published("c", earlier, text) fails io.Error { reason: :changed, .. }
   expect io.read_text("c/published.csv") == edited
-}
-
-test "an unknown name in withdrawn.csv stops every command" with scenarios {
-  with_course(CourseRows { ..published_example, withdrawn: ["Ann", "Anne"] }, () => {
-    expect run_command("{each("draw", "place", "publish", "explain", "vacancies")} c")
-      == refusal(1, `withdrawn.csv:3: there's no student called "Anne"`)
-  })
 }

@@ -6,7 +6,7 @@ import ./rounds { place_round }
 import ./samples { random_course, random_later_round }
 import ./sheet { Mistake }
 
-fn valid_files() -> CourseFiles {
+pub fn valid_files() -> CourseFiles {
   CourseFiles {
     supervisors: "supervisor,limit\nLynch,3\nLiskov,2\n",
     projects: "project,supervisor,minimum,places\nRaft,Liskov,1,2\nGossip,lynch,0,4\n",
@@ -26,7 +26,7 @@ fn text_of(edit files: CourseFiles, sheet: Sheet) -> edit Text {
   }
 }
 
-fn complaint_about(files: CourseFiles) -> Text {
+pub fn complaint_about(files: CourseFiles) -> Text {
   _ = read_course(files) catch mistake { return "{mistake}" }
   "none"
 }
@@ -53,7 +53,7 @@ test "the four files make a course" {
   }
 }
 
-fn files_of(course: Course) -> CourseFiles {
+pub fn files_of(course: Course) -> CourseFiles {
   var files = CourseFiles {
     supervisors: "supervisor,limit\n",
     projects: "project,supervisor,minimum,places\n",
@@ -149,50 +149,6 @@ test "moving a file's columns never makes a different course" (seed: u32) {
   text = with_columns_moved(text, seed)
   moved = read_course(files) catch Mistake { line: 1, .. } { return }
   expect moved == course
-}
-
-fn without_lines_of(name: Str, text: Str) -> Text {
-  text.lines().filter(line => not line.contains(name)).join("\n")
-}
-
-test "withdrawing a student is like deleting their rows" (seed: u32, pick: u8) {
-  course = random_later_round(seed, 9, 6)
-  if course.students.is_empty() { return }
-  name = course.students[Int(pick) % course.students.size].name
-  files = files_of(course)
-  deleted = CourseFiles {
-    ..files,
-    choices: without_lines_of(name, files.choices),
-    rankings: without_lines_of(name, files.rankings),
-    published: files.published.map(text => without_lines_of(name, text)),
-  }
-
-  expect read_course(CourseFiles { ..files, withdrawn: "student\n{name.upper_ascii()}\n" })
-    == read_course(deleted)
-}
-
-test "a withdrawn student's rows are passed over, whatever they say" {
-  var files = CourseFiles { ..valid_files(), withdrawn: "student,why\nCy,moved\n" }
-  files.choices.add("Cy,Paxos,Raft,Raft\n")
-  files.rankings.add("Gray,Cy,1\nLynch,Cy,0\nLynch,cy,2\n")
-  files.published = "student,project\nCy,Paxos\nCy,Raft\n"
-  expect read_course(files) == read_course(valid_files())
-}
-
-test "each kind of mistake in withdrawn.csv is refused" {
-  (text, message) = each(
-    ("", "1: the header has to begin with student"),
-    ("student\nAnn\nAnne\nAnn\n", `3: there's no student called "Anne"`),
-    ("student\nAnn\nann\nAnne\n", `3: the student "ann" is listed twice`),
-  )
-  expect complaint_about(CourseFiles { ..valid_files(), withdrawn: text })
-    == "withdrawn.csv:{message}"
-}
-
-test "a late student doesn't vanish with a namesake who has withdrawn" {
-  var files = CourseFiles { ..valid_files(), withdrawn: "student\nAnn\n" }
-  files.choices.add("Ann,Raft\n")
-  expect complaint_about(files) == `choices.csv:4: the student "Ann" is listed twice`
 }
 
 test "each kind of mistake in published.csv is refused" {
