@@ -1,5 +1,9 @@
+import server/scenarios { read_file, run_command }
 import ./course { Place }
 import ./samples { course_of, random_course, random_later_round }
+import ./scenes {
+  CourseRows, example, file_of, first_round, published_example, replaced, with_course,
+}
 
 fn round_of(course: Course, published: [Place]) -> Placement {
   place_round(Course { ..course, published })
@@ -42,4 +46,34 @@ test "round after round, places are kept and nothing overflows" (seed: u32) {
     for id in placement.closed { expect not placement.places.has(id) }
     course = Course { ..course, published: placement.places }  // This checks the limits.
   }
+}
+
+test "a closed project may run in a later round, and a short one says so" with scenarios {
+  course = CourseRows {
+    ..published_example,
+    choices: replaced(example.choices, "Ed,Paxos,Raft", "Ed,Paxos,Raft,Clocks") + ["Flo,Clocks"],
+    rankings: example.rankings + ["Liskov,Ed,2", "Liskov,Flo,3"],
+    withdrawn: ["Di"],
+  }
+
+  with_course(course, () => {
+    expect run_command("place c").stdout == """
+      Clocks (Liskov): 2 of 2 places
+        Ed
+        Flo
+
+      Gossip (Liskov): 1 of 3 places, below its minimum of 2
+        Bo
+
+      Paxos (Lynch): 0 of 2 places
+
+      Raft (Lynch): 2 of 2 places
+        Ann
+        Cy
+
+      Placed 5 of 5 students.
+
+      """
+    expect read_file("c/published.csv") == file_of(:published, first_round)
+  })
 }
