@@ -95,3 +95,34 @@ test "only explain warns, and just if it shows a place that published.csv lacks"
     }
   })
 }
+
+test "everyone's letters are printed in order of names, with or without a place" with scenarios {
+  course = CourseRows {
+    supervisors: ["Lynch,2", "Gray,0"],
+    projects: ["Raft,Lynch,1,1", "Paxos,Lynch,1,1", "Logs,Gray,0,2"],
+    choices: ["Ann,Raft", "Bo,Raft,Logs", "Cy,Paxos", "Di"],
+    rankings: ["Lynch,Ann,1", "Lynch,Bo,2", "Lynch,Cy,3", "Gray,Bo,1"],
+    lottery: drawn(["Di", "Cy", "Bo", "Ann"]) + ["project,Logs"],
+  }
+
+  with_course(course, () => {
+    expect run_command("explain c") == CommandResult {
+      stdout: """
+        Private: for Ann
+        You have a place on Raft with Lynch, your choice 1.
+
+        Private: for Bo
+        You have no place on any project that you chose.
+          Choice 1, Raft: It is full. Everyone on it was ranked above you.
+          Choice 2, Logs: Gray is taking no students.
+
+        Private: for Cy
+        You have a place on Paxos with Lynch, your choice 1.
+
+        Private: for Di
+        You have no place, because you chose no projects.
+
+        """,
+    }
+  })
+}

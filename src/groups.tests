@@ -1,5 +1,5 @@
-import server/scenarios { CommandResult, run_command }
-import ./scenes { CourseRows, example, example_groups, replaced, with_course }
+import server/scenarios { CommandResult, run_command, write_file }
+import ./scenes { CourseRows, drawn, example, example_groups, replaced, with_course }
 
 test "the groups are printed" with scenarios {
   with_course(example, () => {
@@ -37,5 +37,36 @@ test "each supervisor who left applicants unranked is named" with scenarios {
       placement: Liskov hasn't ranked 4 applicants, who come last
 
       """
+  })
+}
+
+test "the groups are printed from a spreadsheet's untidy export" with scenarios {
+  course = CourseRows {
+    supervisors: ["Lynch,4"],
+    projects: ["Raft,Lynch,1,3", "Élection,Lynch,0,1"],
+    choices: ["Zoe,Raft", `"Lee, Ann",,raft`, ",,,", "Émile,Raft,,Élection", "Eva,Raft"],
+    rankings: ["Lynch,Zoe,1", `Lynch,"Lee, Ann",2`],
+    lottery: drawn(["Émile", "Eva", `"Lee, Ann"`, "Zoe"]) + ["project,Élection"],
+  }
+
+  with_course(course, () => {
+    write_file("c/supervisors.csv", "Supervisor,Limit,room\nLynch,4,G12\n")
+    expect run_command("place c") == CommandResult {
+      stdout: """
+        Élection (Lynch): 0 of 1 place
+
+        Raft (Lynch): 3 of 3 places
+          Émile
+          Lee, Ann
+          Zoe
+
+        Without a place:
+          Eva
+
+        Placed 3 of 4 students.
+
+        """,
+      stderr: "placement: Lynch hasn't ranked 2 applicants, who come last\n",
+    }
   })
 }

@@ -77,3 +77,8 @@ test "choices aren't read backwards if their headings' digits aren't ASCII" with
     }
   })
 }
+
+test "the headings' order is reported after damaged CSV, and before a row that's too long" {
+  expect Sheet.choices.rows("student,2,1\n\"Ann") fails Mistake { line: 2, .. }
+  expect Sheet.choices.rows("student,2,1\nAnn,Raft,Paxos,Gossip") fails Mistake { line: 1, .. }
+}

@@ -156,3 +156,28 @@ test "nobody is placed until everyone is in the lottery" with scenarios {
       == refusal(1, `"Cy" isn't in lottery.csv, so run the draw command again`)
   })
 }
+
+test "a late student is drawn last, and doesn't get the turn of one who left" with scenarios {
+  course = CourseRows {
+    supervisors: ["Lynch,3"],
+    projects: ["Raft,Lynch,1,1", "Paxos,Lynch,1,2"],
+    choices: ["Abe,Raft,Paxos", "Bo,Raft,Paxos"],
+    rankings: ["Lynch,Abe,1", "Lynch,Bo,1"],
+    lottery: ["student,Gus", "student,Bo", "project,Paxos", "project,Raft"],
+  }
+
+  with_course(course, () => {
+    expect run_command("place c")
+      == refusal(1, `"Abe" isn't in lottery.csv, so run the draw command again`)
+    expect run_command("draw c")
+      == CommandResult { stdout: "Added 1 student and 0 projects to lottery.csv.\n" }
+    expect run_command("explain c abe") == CommandResult {
+      stdout: """
+        Private: for Abe
+        You have a place on Paxos with Lynch, your choice 2.
+          Choice 1, Raft: It is full. Everyone on it was ranked above you, or tied with you and ahead in the lottery.
+
+        """,
+    }
+  })
+}

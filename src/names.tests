@@ -100,6 +100,20 @@ test "a student who's listed again, typed a little differently, is refused" with
   })
 }
 
+test "a space before an apostrophe doesn't make a second student" with scenarios {
+  course = CourseRows {
+    supervisors: ["Lynch,2"],
+    projects: ["Raft,Lynch,1,2"],
+    choices: ["van 't Hoff,Raft", "Van’t Hoff,Raft"],
+    rankings: [],
+  }
+
+  with_course(course, () => {
+    expect run_command("draw c")
+      == refusal(1, `choices.csv:3: the student "Van’t Hoff" is listed twice`)
+  })
+}
+
 test "a student who types their apostrophe in two ways isn't published twice" with scenarios {
   course = CourseRows {
     supervisors: ["Lynch,2"],

@@ -1,8 +1,9 @@
-import server/scenarios { read_file, run_command }
+import server/scenarios { CommandResult, read_file, run_command, write_file }
 import ./reading { CourseFiles, complaint_about, files_of, read_course, valid_files }
 import ./samples { random_later_round }
 import ./scenes {
-  CourseRows, example, not_published, published_example, refusal, undrawn_example, with_course,
+  CourseRows, drawn, example, not_published, published_example, refusal, undrawn_example,
+  with_course,
 }
 
 fn without_lines_of(name: Str, text: Str) -> Text {
@@ -94,5 +95,42 @@ test "an unknown name in withdrawn.csv stops every command" with scenarios {
   with_course(CourseRows { ..published_example, withdrawn: ["Ann", "Anne"] }, () => {
     expect run_command("{each("draw", "place", "publish", "explain", "vacancies")} c")
       == refusal(1, `withdrawn.csv:3: there's no student called "Anne"`)
+  })
+}
+
+test "mistakes in a withdrawn student's rows don't hold up anyone else's letter" with scenarios {
+  course = CourseRows {
+    supervisors: ["Lynch,2"],
+    projects: ["Raft,Lynch,1,1"],
+    choices: ["Ann,Rafts,Rafts", "Bo,Raft"],
+    rankings: ["Gray,Ann,0", "Lynch,Bo,1"],
+    lottery: drawn(["Ann", "Bo"]),
+    published: [],
+  }
+
+  with_course(course, () => {
+    write_file("c/withdrawn.csv", "student,why\nANN,moved away\n")
+    expect run_command("explain c Bo") == CommandResult {
+      stdout: "Private: for Bo\nYou have a place on Raft with Lynch, your choice 1.\n",
+      stderr: not_published,
+    }
+  })
+}
+
+test "a withdrawn student's second row is reported before a mistake in withdrawn.csv"
+    with scenarios {
+  course = CourseRows {
+    supervisors: ["Lynch,2"],
+    projects: ["Raft,Lynch,1,1"],
+    choices: ["Ann,Raft", "Bo,Raft", "ann,Raft"],
+    rankings: ["Gray,Ann,0", "Lynch,Bo,1"],
+    lottery: drawn(["Ann", "Bo"]),
+    withdrawn: ["Anne", "Ann"],
+    published: [],
+  }
+
+  with_course(course, () => {
+    expect run_command("vacancies c")
+      == refusal(1, `choices.csv:4: the student "ann" is listed twice`)
   })
 }
