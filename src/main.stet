@@ -4,12 +4,12 @@ import error
 import file_trees
 import io
 import system
-import ./course { Course }
+import ./course { Course, StudentId }
 import ./fairness { is_fair_round }
 import ./groups { groups_report }
 import ./letter { letter, letter_file_name }
 import ./lottery { Lottery, NotDrawn, read_lottery }
-import ./names { name_key, sort_key }
+import ./names { ids_by_name, name_key }
 import ./ordering { is_same_name }
 import ./placement { Placement }
 import ./publishing { published_text }
@@ -258,7 +258,7 @@ fn save_published(folder: Path, earlier: Text?, text: Str) {
 
 const unpublished_warning = "placement: this shows a place that isn't published yet"
 
-fn print_letters(folder: Path, student: Text?) {
+fn explain(folder: Path, student: Text?) {
   // Asking for one student prints that student's letter, and nothing else but the warning.
   claim never uses Log except [io.print_error]
   claim before io.print_error(warning) { warning == unpublished_warning }
@@ -285,34 +285,47 @@ fn print_letters(folder: Path, student: Text?) {
   texts = read_files(folder)
   course = load_in_lottery_order(folder, texts)
   placement = place_round(course)
-  is_later_round = texts.published is not none
-  if student is some(name) {
-    key = name_key(name)
-    id = course.students.find_where(listed => name_key(listed.name) == key)
-      else fail UnknownStudent { name }
-    if is_later_round and placement.places[id] != course.published[id] {
-      io.print_error(unpublished_warning)
-    }
+  readers = students_to_explain(course, student)
+  text = letters_to(course, placement, readers)
+  has_unpublished_place = readers.any(id => placement.places[id] != course.published[id])
+  if texts.published is not none and has_unpublished_place { io.print_error(unpublished_warning) }
+  io.write_stdout(text)
+}
 
-    io.write_stdout(letter(course, placement, id))
-    return
-  }
+// Returns the student who has this name, or with no name, everyone in order of names.
+fn students_to_explain(course: Course, student: Text?) -> List<StudentId> {
+  name = student else return ids_by_name(course.students.map(listed => listed.name))
+  key = name_key(name)
+  id = course.students.find_where(listed => name_key(listed.name) == key)
+    else fail UnknownStudent { name }
+  [id]
+}
 
-  var letters = List<((Text, Text), Text)>()
-  for id, listed in course.students {
+// Returns these students' letters, with a blank line between each and the next.
+fn letters_to(course: Course, placement: Placement, readers: [StudentId]) -> Text {
+  proved require is_fair_round(course, placement.closed, placement.places)
+  proved require every id in readers { id < course.students.size }
+
+  var text = ""
+  for at, id in readers {
     invariant every letter(placed, outcome, reader) returned _ {
-      placed == course and outcome == placement and reader < id
+      placed == course and outcome == placement and readers[..at].has(reader)
     }
 
-    invariant every earlier in 0..id {
+    invariant every earlier in readers[..at] {
       any letter(_, _, reader) returned _ { reader == earlier }
     }
 
-    letters.push((sort_key(listed.name), letter(course, placement, id)))
+    invariant if at == 0 { text == "" }
+    invariant if at == 1 {
+      last letter(_, _, reader) returned only and reader == readers[0] and text == only
+    }
+
+    if at > 0 { text.add("\n") }
+    text.add(letter(course, placement, id))
   }
 
-  if is_later_round and placement.places != course.published { io.print_error(unpublished_warning) }
-  io.write_stdout(letters.sorted().map(((_, text)) => text).join("\n"))
+  text
 }
 
 fn print_vacancies(folder: Path) {
@@ -331,7 +344,7 @@ fn run(command: Command) {
     :draw(course) => draw(course.path())
     :place(course, options) => print_groups(course.path(), options.letters?.path())
     :publish(course, options) => publish(course.path(), options.letters?.path())
-    :explain(course, student) => print_letters(course.path(), student)
+    :explain(course, student) => explain(course.path(), student)
     :vacancies(course) => print_vacancies(course.path())
   }
 }

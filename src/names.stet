@@ -15,6 +15,18 @@ pub fn sort_key(name: Str) -> (Text, Text) {
   (text_search.fold(key), key)
 }
 
+// Returns the positions in `names`, in the order of the names that they hold.
+pub fn ids_by_name(names: [Text]) -> List<Size> {
+  claim is_permutation(result, range_list(0, names.size))
+  claim every at in 1..result.size {
+    sort_key(names[result[at - 1]]) <= sort_key(names[result[at]])
+  }
+
+  var ids: List<Size> = List.filled_by(names.size, id => id)
+  ids.sort_by(id => sort_key(names[id]))
+  ids
+}
+
 fn key_of(capitals: Str) -> Text { unicode.name_key(unicode.words(capitals).join(" ")) }
 
 fn plain_capitals(name: Str) -> Text {
