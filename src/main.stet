@@ -196,17 +196,23 @@ fn add_letter(edit tree: file_trees.TreeWriter, file_name: Str, text: Str) {
   tree.add_file(file_name, fill: add => add(text))
 }
 
-fn print_groups(folder: Path, letters: Path?) {
+// All that `place` and `publish` have in common, which stops short of printing the groups.
+fn place_and_save_letters(folder: Path, texts: CourseFiles, letters: Path?) -> (Course, Placement) {
+  course = load_in_lottery_order(folder, texts)
+  warn_of_unranked(course)
+  placement = place_round(course)
+  if letters is some(to) { save_letters(to, course, placement) }
+  (course, placement)
+}
+
+fn place(folder: Path, letters: Path?) {
   // No letter gets in among the groups.
   claim never uses Stdout except [io.write_stdout]
   claim before io.write_stdout(printed) {
     last groups_report returned report and printed == report.bytes
   }
 
-  course = load_in_lottery_order(folder, read_files(folder))
-  warn_of_unranked(course)
-  placement = place_round(course)
-  if letters is some(to) { save_letters(to, course, placement) }
+  (course, placement) = place_and_save_letters(folder, read_files(folder), letters)
   io.write_stdout(groups_report(course, placement))
 }
 
@@ -230,10 +236,7 @@ fn publish(folder: Path, letters: Path?) {
   // Runs take turns, so that a second one doesn't save letters for places that it can't publish.
   _turn = io.lock("{folder}/")
   texts = read_files(folder)
-  course = load_in_lottery_order(folder, texts)
-  warn_of_unranked(course)
-  placement = place_round(course)
-  if letters is some(to) { save_letters(to, course, placement) }
+  (course, placement) = place_and_save_letters(folder, texts, letters)
   save_published(folder, texts.published, published_text(course, placement))
   io.write_stdout(groups_report(course, placement))
 }
@@ -342,7 +345,7 @@ fn print_vacancies(folder: Path) {
 fn run(command: Command) {
   match command {
     :draw(course) => draw(course.path())
-    :place(course, options) => print_groups(course.path(), options.letters?.path())
+    :place(course, options) => place(course.path(), options.letters?.path())
     :publish(course, options) => publish(course.path(), options.letters?.path())
     :explain(course, student) => explain(course.path(), student)
     :vacancies(course) => print_vacancies(course.path())
