@@ -16,7 +16,7 @@ spec fn refers_to(cell: Str, names: [Text], id: Size) -> Bool {
 }
 
 // The row has, in this column, a student whom withdrawn.csv names.
-spec fn has_withdrawn(row: Row, column: Size, withdrawn: [Row]) -> Bool {
+pub spec fn has_withdrawn(row: Row, column: Size, withdrawn: [Row]) -> Bool {
   column < row.cells.size and any withdrawal in withdrawn {
     withdrawal.cells.size >= 1 and is_same_name(withdrawal.cells[0], row.cells[column])
   }

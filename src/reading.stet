@@ -5,8 +5,8 @@ import ./meaning {
   are_choices_of, are_distinct, are_projects_of, are_published_of, are_ranks_of, are_students_of,
   are_supervisors_of, without_withdrawn,
 }
-import ./names { name_key }
 import ./sheet { Names, Row, Sheet }
+import ./withdrawals { Withdrawals }
 
 pub data CourseFiles {
   supervisors: Text,
@@ -80,55 +80,17 @@ pub fn read_course(files: CourseFiles) -> Course {
     read_projects(Sheet.projects.rows(files.projects), edit project_names, supervisor_names)
 
   enrolled = Sheet.choices.rows(files.choices)
-  withdrawn = Sheet.withdrawn.optional_rows(files.withdrawn)
-  students = read_students(staying(enrolled, 0, withdrawn), edit student_names, project_names)
-  check_withdrawn(withdrawn, enrolled)
+  withdrawn = Withdrawals(Sheet.withdrawn.optional_rows(files.withdrawn))
+  students = read_students(withdrawn.staying(enrolled), edit student_names, project_names)
+  withdrawn.check_against(enrolled)
 
-  rankings = staying(Sheet.rankings.rows(files.rankings), 1, withdrawn)
+  rankings = withdrawn.staying(Sheet.rankings.rows(files.rankings))
   read_ranks(rankings, edit supervisors, supervisor_names, student_names)
 
-  promises = staying(Sheet.published.optional_rows(files.published), 0, withdrawn)
+  promises = withdrawn.staying(Sheet.published.optional_rows(files.published))
   published =
     read_published(promises, supervisors, projects, students, project_names, student_names)
   Course { supervisors, projects, students, published }
-}
-
-fn student_keys(rows: [Row]) -> Set<Text> {
-  claim every key: Text {
-    result.has(key) == any row in rows { row.cells.size >= 1 and name_key(row.cells[0]) == key }
-  }
-
-  Set.of(rows.map(row => name_key(row.cells[0])))
-}
-
-// Passes over the rows that have a withdrawn student in this column.
-fn staying(take rows: List<Row>, column: Size, withdrawn: [Row]) -> List<Row> {
-  claim result == without_withdrawn(old rows, column, withdrawn)
-
-  if withdrawn.is_empty() { return rows }
-  keys = student_keys(withdrawn)
-  var kept = List<Row>()
-  for at, row in rows {
-    invariant kept == without_withdrawn(rows[..at], column, withdrawn)
-
-    if not keys.has(name_key(row.cells[column])) { kept.push(row) }
-  }
-
-  kept
-}
-
-// Each withdrawal has to name just one row of choices.csv, or it could remove a namesake too.
-fn check_withdrawn(withdrawn: [Row], enrolled: [Row]) {
-  keys = student_keys(withdrawn)
-  var leavers = Names("student"), seen = Names("student")
-  for row in enrolled {
-    if keys.has(name_key(row.cells[0])) { _ = leavers.add(row, 0) }
-  }
-
-  for row in withdrawn {
-    _ = leavers.id(row, 0)
-    _ = seen.add(row, 0)
-  }
 }
 
 fn read_supervisors(rows: [Row], edit names: Names) -> List<Supervisor> {

@@ -4,15 +4,16 @@ import unicode
 import ./names { name_key }
 import ./ordering { is_same_name }
 
-// A file's header has to begin with these columns.
-pub table Sheet | header: Str {
-  supervisors   | "supervisor,limit"
-  projects      | "project,supervisor,minimum,places"
-  choices       | "student"
-  rankings      | "supervisor,student,rank"
-  lottery       | "kind,name"
-  withdrawn     | "student"
-  published     | "student,project"
+// A file's header has to begin with these columns. If each of its rows is about a student, the
+// student's column is given too, counting from 0.
+pub table Sheet | header: Str                         | student_column: Size? {
+  supervisors   | "supervisor,limit"                  | none
+  projects      | "project,supervisor,minimum,places" | none
+  choices       | "student"                           | 0
+  rankings      | "supervisor,student,rank"           | 1
+  lottery       | "kind,name"                         | none
+  withdrawn     | "student"                           | 0
+  published     | "student,project"                   | 0
 }
 
 pub fn Sheet.file_name(self) -> Text { "{@name}.csv" }
@@ -29,6 +30,10 @@ pub data Row { sheet: Sheet, line: Size, cells: List<Text> }
 
 // Returns the rows below the header, leaving out blank ones.
 pub fn Sheet.rows(self, text: Str) -> List<Row> {
+  claim if succeeds {
+    every row in result { row.sheet == self }
+  }
+
   var rows = @all_rows(text) catch e {
     fail Mistake { sheet: self, line: e.line, message: "{e.kind.message()}" }
   }
@@ -96,6 +101,10 @@ fn Sheet.all_rows(self, text: Str) -> List<Row> {
 
 pub fn Row.mistake(self, message: Str) -> Mistake {
   Mistake { sheet: @sheet, line: @line, message }
+}
+
+pub fn Row.student_column(self) -> Size {
+  @sheet.student_column else panic("this file's rows aren't about students")
 }
 
 pub fn Row.number(self, column: Size, what: Str) -> Size {
