@@ -17,6 +17,9 @@ pub data CourseFiles {
   published: Text? = none,
 }
 
+// What one file lists, and the names by which later files refer to it. Both have the same ids.
+data Listed<T> { items: List<T>, names: Names }
+
 // Students and projects come in the order of their rows, since the lottery hasn't been applied yet.
 // Students who have withdrawn are left out.
 pub fn read_course(files: CourseFiles) -> Course {
@@ -71,35 +74,34 @@ pub fn read_course(files: CourseFiles) -> Course {
       and are_distinct(result.students.map(student => student.name))
   }
 
-  var supervisor_names = Names("supervisor")
-  var project_names = Names("project")
-  var student_names = Names("student")
-  var supervisors =
-    read_supervisors(Sheet.supervisors.rows(files.supervisors), edit supervisor_names)
-  projects =
-    read_projects(Sheet.projects.rows(files.projects), edit project_names, supervisor_names)
+  var supervisors = read_supervisors(Sheet.supervisors.rows(files.supervisors))
+  projects = read_projects(Sheet.projects.rows(files.projects), supervisors.names)
 
   enrolled = Sheet.choices.rows(files.choices)
   withdrawn = Withdrawals(Sheet.withdrawn.optional_rows(files.withdrawn))
-  students = read_students(withdrawn.staying(enrolled), edit student_names, project_names)
+  students = read_students(withdrawn.staying(enrolled), projects.names)
   withdrawn.check_against(enrolled)
 
   rankings = withdrawn.staying(Sheet.rankings.rows(files.rankings))
-  read_ranks(rankings, edit supervisors, supervisor_names, student_names)
+  read_ranks(rankings, edit supervisors.items, supervisors.names, students.names)
 
   promises = withdrawn.staying(Sheet.published.optional_rows(files.published))
-  published =
-    read_published(promises, supervisors, projects, students, project_names, student_names)
-  Course { supervisors, projects, students, published }
+  published = read_published(promises, supervisors.items, projects, students)
+  Course {
+    supervisors: supervisors.items,
+    projects: projects.items,
+    students: students.items,
+    published,
+  }
 }
 
-fn read_supervisors(rows: [Row], edit names: Names) -> List<Supervisor> {
-  proved require names.added.is_empty()
+fn read_supervisors(rows: [Row]) -> Listed<Supervisor> {
   claim if succeeds {
-    are_supervisors_of(result, rows) and names.added == result.map(supervisor => supervisor.name)
+    are_supervisors_of(result.items, rows)
+      and result.names.added == result.items.map(supervisor => supervisor.name)
   }
 
-  var supervisors = List<Supervisor>()
+  var supervisors = List<Supervisor>(), names = Names("supervisor")
   for at, row in rows {
     invariant are_supervisors_of(supervisors, rows[..at])
       and names.added == supervisors.map(supervisor => supervisor.name)
@@ -108,17 +110,16 @@ fn read_supervisors(rows: [Row], edit names: Names) -> List<Supervisor> {
     supervisors.push(Supervisor { name, limit: row.number(1, "limit"), ranks: [] })
   }
 
-  supervisors
+  Listed { items: supervisors, names }
 }
 
-fn read_projects(rows: [Row], edit names: Names, supervisor_names: Names) -> List<Project> {
-  proved require names.added.is_empty()
+fn read_projects(rows: [Row], supervisor_names: Names) -> Listed<Project> {
   claim if succeeds {
-    are_projects_of(result, supervisor_names.added, rows)
-      and names.added == result.map(project => project.name)
+    are_projects_of(result.items, supervisor_names.added, rows)
+      and result.names.added == result.items.map(project => project.name)
   }
 
-  var projects = List<Project>()
+  var projects = List<Project>(), names = Names("project")
   for at, row in rows {
     invariant are_projects_of(projects, supervisor_names.added, rows[..at])
       and names.added == projects.map(project => project.name)
@@ -126,17 +127,27 @@ fn read_projects(rows: [Row], edit names: Names, supervisor_names: Names) -> Lis
     projects.push(read_project(row, names.add(row, 0), supervisor_names))
   }
 
-  projects
+  Listed { items: projects, names }
 }
 
-fn read_students(rows: [Row], edit names: Names, project_names: Names) -> List<Student> {
-  proved require names.added.is_empty()
-  claim if succeeds {
-    are_students_of(result, project_names.added, rows)
-      and names.added == result.map(student => student.name)
+fn read_project(row: Row, name: Str, supervisor_names: Names) -> Project {
+  supervisor = supervisor_names.id(row, 1)
+  minimum = row.number(2, "minimum")
+  places = row.number(3, "number of places")
+  if minimum > places {
+    fail row.mistake("the minimum is more than the number of places")
   }
 
-  var students = List<Student>()
+  Project { name, supervisor, minimum, places }
+}
+
+fn read_students(rows: [Row], project_names: Names) -> Listed<Student> {
+  claim if succeeds {
+    are_students_of(result.items, project_names.added, rows)
+      and result.names.added == result.items.map(student => student.name)
+  }
+
+  var students = List<Student>(), names = Names("student")
   for at, row in rows {
     invariant are_students_of(students, project_names.added, rows[..at])
       and names.added == students.map(student => student.name)
@@ -145,7 +156,22 @@ fn read_students(rows: [Row], edit names: Names, project_names: Names) -> List<S
     students.push(Student { name, choices: read_choices(row, project_names) })
   }
 
-  students
+  Listed { items: students, names }
+}
+
+fn read_choices(row: Row, project_names: Names) -> List<ProjectId> {
+  require not row.cells.is_empty()
+  claim if succeeds { are_choices_of(result, project_names.added, row.cells[1..]) }
+
+  var choices = List<ProjectId>()
+  for column in 1..row.cells.size {
+    if row.cells[column].is_empty() { continue }
+    project = project_names.id(row, column)
+    if choices.has(project) { fail row.mistake("\"{row.cells[column]}\" is chosen twice") }
+    choices.push(project)
+  }
+
+  choices
 }
 
 fn read_ranks(
@@ -172,41 +198,48 @@ fn read_ranks(
   }
 }
 
+fn record_rank(row: Row, edit supervisor: Supervisor, student_names: Names) {
+  student = student_names.id(row, 1)
+  rank = Rank.of(row.number(2, "rank")) else fail row.mistake("ranks start at 1")
+  if supervisor.ranks[student] is not none {
+    fail row.mistake("{supervisor.name} has already ranked \"{row.cells[1]}\"")
+  }
+
+  supervisor.ranks[student] = rank
+}
+
 fn read_published(
   rows: [Row],
   supervisors: [Supervisor],
-  projects: [Project],
-  students: [Student],
-  project_names: Names,
-  student_names: Names,
+  projects: Listed<Project>,
+  students: Listed<Student>,
 ) -> List<Place> {
   claim if succeeds {
-    are_published_of(result, student_names.added, project_names.added, rows)
+    are_published_of(result, students.names.added, projects.names.added, rows)
   }
 
-  var published: List<Place> = List.filled(student_names.added.size, none)
+  var published: List<Place> = List.filled(students.names.added.size, none)
   for at, row in rows {
-    invariant are_published_of(published, student_names.added, project_names.added, rows[..at])
+    invariant are_published_of(published, students.names.added, projects.names.added, rows[..at])
 
-    student = student_names.id(row, 0)
-    if published[student] is not none {
-      fail row.mistake("the student \"{row.cells[0]}\" is listed twice")
+    id = students.names.id(row, 0)
+    if published[id] is not none { fail students.names.listed_twice(row, 0) }
+
+    student = students.items[id]
+    project = projects.names.id(row, 1)
+    if not student.choices.has(project) {
+      fail row.mistake("{student.name} didn't choose \"{row.cells[1]}\"")
     }
 
-    project = project_names.id(row, 1)
-    if not students[student].choices.has(project) {
-      fail row.mistake("{students[student].name} didn't choose \"{row.cells[1]}\"")
-    }
-
-    check_room(row, supervisors, projects, published, project)
-    published[student] = project
+    check_limits(row, supervisors, projects.items, published, project)
+    published[id] = project
   }
 
   published
 }
 
 // Refuses the row unless the project and its supervisor can each take one more student.
-fn check_room(
+fn check_limits(
   row: Row,
   supervisors: [Supervisor],
   projects: [Project],
@@ -224,40 +257,4 @@ fn check_room(
   if supervisor_load(projects, published, project.supervisor) >= supervisor.limit {
     fail row.mistake("this goes beyond {supervisor.name}'s limit of {supervisor.limit}")
   }
-}
-
-fn read_project(row: Row, name: Str, supervisor_names: Names) -> Project {
-  supervisor = supervisor_names.id(row, 1)
-  minimum = row.number(2, "minimum")
-  places = row.number(3, "number of places")
-  if minimum > places {
-    fail row.mistake("the minimum is more than the number of places")
-  }
-
-  Project { name, supervisor, minimum, places }
-}
-
-fn read_choices(row: Row, project_names: Names) -> List<ProjectId> {
-  require not row.cells.is_empty()
-  claim if succeeds { are_choices_of(result, project_names.added, row.cells[1..]) }
-
-  var choices = List<ProjectId>()
-  for column in 1..row.cells.size {
-    if row.cells[column].is_empty() { continue }
-    project = project_names.id(row, column)
-    if choices.has(project) { fail row.mistake("\"{row.cells[column]}\" is chosen twice") }
-    choices.push(project)
-  }
-
-  choices
-}
-
-fn record_rank(row: Row, edit supervisor: Supervisor, student_names: Names) {
-  student = student_names.id(row, 1)
-  rank = Rank.of(row.number(2, "rank")) else fail row.mistake("ranks start at 1")
-  if supervisor.ranks[student] is not none {
-    fail row.mistake("{supervisor.name} has already ranked \"{row.cells[1]}\"")
-  }
-
-  supervisor.ranks[student] = rank
 }

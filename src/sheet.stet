@@ -143,10 +143,14 @@ pub fn Names.add(edit self, row: Row, column: Size) -> Text {
     fail row.mistake("the {@noun}'s name has a control character in it")
   }
 
-  if @find(name) is not none { fail row.mistake("the {@noun} \"{name}\" is listed twice") }
+  if @find(name) is not none { fail @listed_twice(row, column) }
   @ids[name_key(name)] = @ids.size
   @added.push(name)
   name
+}
+
+pub fn Names.listed_twice(self, row: Row, column: Size) -> Mistake {
+  row.mistake("the {@noun} \"{row.cells[column]}\" is listed twice")
 }
 
 pub fn Names.find(self, name: Str) -> Size? { @ids.get(name_key(name)) }
