@@ -58,7 +58,12 @@ pub spec fn is_shut_out(course: Course, places: [Place], student: Int, project: 
 
 // The supervisor's limit covers the project's minimum on top of everyone else who's placed with
 // them.
-pub spec fn has_room_to_run(course: Course, places: [Place], student: Int, project: Int) -> Bool {
+pub spec fn limit_covers_minimum(
+  course: Course,
+  places: [Place],
+  student: Int,
+  project: Int,
+) -> Bool {
   owner = course.projects[project].supervisor
   others = load_of(course.projects, places[..student], owner)
     + load_of(course.projects, places[student + 1..], owner)
@@ -87,7 +92,12 @@ pub spec fn is_fair(course: Course, closed: [ProjectId], places: [Place]) -> Boo
 
 // The project is full, or its supervisor is at their limit, and each of the students who have those
 // places has a published one or comes before this student.
-pub spec fn has_no_room(course: Course, places: [Place], student: Int, project: Int) -> Bool {
+pub spec fn is_shut_out_in_round(
+  course: Course,
+  places: [Place],
+  student: Int,
+  project: Int,
+) -> Bool {
   owner = course.projects[project].supervisor
   supervisor = course.supervisors[owner]
   (size_of(places, project) == course.projects[project].places and every other, place in places {
@@ -113,7 +123,7 @@ pub spec fn is_fair_round(course: Course, closed: [ProjectId], places: [Place]) 
     and every id, student in course.students {
       every at, choice in student.choices {
         if course.published[id] is none and would_rather(student, at, places[id]) {
-          closed.has(choice) or has_no_room(course, places, id, choice)
+          closed.has(choice) or is_shut_out_in_round(course, places, id, choice)
         }
       }
     }

@@ -134,8 +134,8 @@ fn reason_line(at: Size, choice: Terms, reason: Reason) -> Text {
 
 fn wording(reason: Reason, choice: Terms) -> Text {
   match reason {
-    :closed => below_minimum(choice)
-    :closed_without_room => "{below_minimum(choice)} {choice.supervisor}'s overall limit leaves too little room to run it."
+    :closed(:enough) => below_minimum(choice)
+    :closed(:too_little) => "{below_minimum(choice)} {choice.supervisor}'s overall limit leaves too little room to run it."
     :project_full(_) if choice.places == 0 => "It offers no places."
     :project_full(decider) => "It is full. Everyone on it was {standing(decider)}."
     :supervisor_full(_) if choice.limit == 0 => "{choice.supervisor} is taking no students."

@@ -2,7 +2,7 @@
 // so a fact that's added to a letter isn't allowed here by accident.
 import ./course { Course, ProjectId, StudentId }
 import ./fairness {
-  has_room_to_run, is_shut_out, is_supervisor_taken, is_under, size_of, would_rather,
+  is_shut_out, is_supervisor_taken, is_under, limit_covers_minimum, size_of, would_rather,
 }
 import ./placement { Placement }
 
@@ -17,11 +17,11 @@ spec fn terms_of(course: Course, id: ProjectId) -> (Text, Size, Size, Text, Size
 // it's just `full`, and otherwise all of its supervisor's. If the places didn't all go to students
 // who are ahead, all that counts is whether the student's own is published.
 spec type Obstacle =
-  | closed(has_room_to_run: Bool)
+  | closed(limit_covers_minimum: Bool)
   | published(is_own: Bool)
   | full(has_tie: Bool)
   | full_at_limit(has_tie: Bool)
-  | has_room(has_tie: Bool)
+  | supervisor_at_limit(has_tie: Bool)
 
 spec fn obstacle(
   course: Course,
@@ -36,11 +36,11 @@ spec fn obstacle(
   }
 
   if placement.closed.has(choice) {
-    :closed(has_room_to_run(course, placement.places, id, choice))
+    :closed(limit_covers_minimum(course, placement.places, id, choice))
   } else if not is_shut_out(course, placement.places, id, choice) {
     :published(course.published[id] is not none)
   } else if size_of(placement.places, choice) != project.places {
-    :has_room(has_tie_on_any_project)
+    :supervisor_at_limit(has_tie_on_any_project)
   } else if project.places > 0
       and is_supervisor_taken(course, placement.places, id, project.supervisor) {
     :full_at_limit(has_tie_on_any_project)

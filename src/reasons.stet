@@ -1,8 +1,8 @@
 // Why a student missed each of their higher choices.
 import ./course { Course, Place, Project, ProjectId, StudentId, Supervisor }
 import ./fairness {
-  comes_before, has_no_room, has_room_to_run, is_fair_round, is_project_taken, is_ranked_higher,
-  is_shut_out, is_supervisor_taken, is_under, size_of, would_rather,
+  comes_before, is_fair_round, is_project_taken, is_ranked_higher, is_shut_out,
+  is_shut_out_in_round, is_supervisor_taken, is_under, limit_covers_minimum, size_of, would_rather,
 }
 import ./matching { group_size, is_supervised_by, supervisor_load }
 import ./placement { Placement }
@@ -10,10 +10,13 @@ import ./placement { Placement }
 // Whether everyone who got the places was ranked higher, or someone only won the tie.
 pub type Decider = rank | lottery
 
+// Whether a supervisor's limit, less the other students placed with them, covers a closed project's
+// minimum.
+pub type LimitLeft = enough | too_little
+
 // A reason holds no name or number, so it has nowhere to carry another student's choices.
 pub type Reason =
-  | closed
-  | closed_without_room
+  | closed(LimitLeft)
   | project_full(Decider)
   | supervisor_full(Decider)
   | both_full(Decider)
@@ -79,35 +82,55 @@ fn ordinary_reason(
   id: StudentId,
   choice: ProjectId,
 ) -> Reason? {
-  places = placement.places
-  owner = projects[choice].supervisor
-  supervisor = supervisors[owner]
-  load = supervisor_load(projects, places, owner)
+  supervisor = supervisors[projects[choice].supervisor]
   if placement.closed.has(choice) {
-    // The student would give up their own place to join it.
-    others = if is_supervised_by(projects, places[id], owner) { load - 1 } else { load }
-    has_room = supervisor.limit - others >= projects[choice].minimum
-    return if has_room { :closed } else { :closed_without_room }
+    :closed(limit_left(supervisor, projects, placement.places, id, choice))
+  } else {
+    full_reason(supervisor, projects, placement.places, id, choice)
   }
+}
 
-  // The limit only explains a miss if everyone whom the supervisor took is ahead of the student.
-  limit_decider = if load == supervisor.limit {
-    decider(supervisor, places, id, place => is_supervised_by(projects, place, owner))
+fn limit_left(
+  supervisor: Supervisor,
+  projects: [Project],
+  places: [Place],
+  id: StudentId,
+  choice: ProjectId,
+) -> LimitLeft {
+  owner = projects[choice].supervisor
+  load = supervisor_load(projects, places, owner)
+
+  // The student would give up their own place to join it.
+  others = if is_supervised_by(projects, places[id], owner) { load - 1 } else { load }
+  if supervisor.limit - others >= projects[choice].minimum { :enough } else { :too_little }
+}
+
+// Says whether it's the project, its supervisor or both that students ahead of this one have
+// filled. Returns none if it's neither.
+fn full_reason(
+  supervisor: Supervisor,
+  projects: [Project],
+  places: [Place],
+  id: StudentId,
+  choice: ProjectId,
+) -> Reason? {
+  owner = projects[choice].supervisor
+  limit_decider = if supervisor_load(projects, places, owner) == supervisor.limit {
+    what_decided(supervisor, places, id, place => is_supervised_by(projects, place, owner))
   } else {
     none
   }
 
-  if group_size(places, choice) != projects[choice].places {
-    :supervisor_full(try limit_decider)
-  } else if projects[choice].places > 0 and limit_decider is some(found) {
-    :both_full(found)
-  } else {
-    :project_full(try decider(supervisor, places, id, place => place == choice))
-  }
+  is_project_full = group_size(places, choice) == projects[choice].places
+  if not is_project_full { return :supervisor_full(try limit_decider) }
+
+  // A project that offers no places isn't put down to its supervisor's limit.
+  if projects[choice].places > 0 and limit_decider is some(decider) { return :both_full(decider) }
+  :project_full(try what_decided(supervisor, places, id, place => place == choice))
 }
 
 // Returns none unless everyone whose place is contested is ahead of the student.
-inline fn decider(
+inline fn what_decided(
   supervisor: Supervisor,
   places: [Place],
   id: StudentId,
@@ -143,9 +166,8 @@ pub spec fn is_true(
   owner = course.projects[choice].supervisor
   supervisor = course.supervisors[owner]
   match reason {
-    :closed => placement.closed.has(choice) and has_room_to_run(course, places, id, choice)
-    :closed_without_room =>
-      placement.closed.has(choice) and not has_room_to_run(course, places, id, choice)
+    :closed(left) => placement.closed.has(choice)
+      and (left is :enough) == limit_covers_minimum(course, places, id, choice)
     :project_full(decider) => is_project_taken(course, places, id, choice)
       and (course.projects[choice].places == 0
         or not is_supervisor_taken(course, places, id, owner))
@@ -161,7 +183,7 @@ pub spec fn is_true(
       and places[id] == course.published[id]
       and has_no_ordinary_reason(course, placement, id, choice)
     :others_places_kept => course.published[id] is none
-      and has_no_room(course, places, id, choice)
+      and is_shut_out_in_round(course, places, id, choice)
       and has_no_ordinary_reason(course, placement, id, choice)
   }
 }

@@ -10,7 +10,7 @@ test "only the choices above a student's place have reasons" {
   course =
     course_of([(9, [1, 2])], [(0, 0, 1), (0, 2, 2), (0, 0, 1), (0, 0, 0)], [[0, 3], [0, 1, 2, 3]])
   expect reasons_of(course, 0) == []
-  expect reasons_of(course, 1) == [:project_full(:rank), :closed]
+  expect reasons_of(course, 1) == [:project_full(:rank), :closed(:enough)]
 }
 
 test "a supervisor's limit is the reason when the project has room" {
@@ -39,9 +39,9 @@ test "the limit isn't given with a full project if the student helps to fill it"
   expect reasons_of(Course { ..course, published: [0, 1] }, 1) == [:project_full(:rank)]
 }
 
-test "a closed project has room if its minimum fits beside the supervisor's other students" {
+test "enough of a limit is left if a closed project's minimum fits beside the other students" {
   // Ranks don't matter, and nor does whether the reader has a place with this supervisor.
-  (limit, reason) = each((3, Reason.closed), (2, Reason.closed_without_room))
+  (limit, reason) = each((3, Reason.closed(:enough)), (2, Reason.closed(:too_little)))
   choices: List<ProjectId> = each([1], [1, 0])
   course = course_of([(limit, [each(1, 3), 2])], [(0, 0, 2), (0, 2, 2)], [choices, [0]])
   expect reasons_of(course, 0) == [reason]
@@ -68,7 +68,7 @@ test "a published student gets an ordinary reason wherever it's true" {
     [[0, 1, 2, 3, 4], [0]],
   )
   expect reasons_of(Course { ..course, published: [4, none] }, 0)
-    == [:both_full(:rank), :supervisor_full(:rank), :closed, :own_place_kept]
+    == [:both_full(:rank), :supervisor_full(:rank), :closed(:enough), :own_place_kept]
 }
 
 test "a student who helps to fill a supervisor's limit isn't ahead of themselves" {
