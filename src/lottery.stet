@@ -2,11 +2,11 @@
 import csv
 import random
 import ./course { Course, Student, Supervisor }
-import ./names { name_key }
+import ./names { Names, name_key }
 import ./ordering {
   has_drawn_all, is_drawn, is_drawn_no_later, is_in_order, is_renumbering, lists_each_once,
 }
-import ./sheet { Names, Row, Sheet }
+import ./sheet { Row, Sheet }
 
 // The winners come first. A name that has left the course stays, and keeps its turn if it returns.
 pub data Lottery { students: List<Text> = [], projects: List<Text> = [] }

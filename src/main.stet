@@ -9,8 +9,7 @@ import ./fairness { is_fair_round }
 import ./groups { groups_report }
 import ./letter { letter, letter_file_name }
 import ./lottery { Lottery, NotDrawn, read_lottery }
-import ./names { ids_by_name, name_key }
-import ./ordering { is_same_name }
+import ./names { ids_by_name, is_same_name, name_key }
 import ./placement { Placement }
 import ./publishing { published_text }
 import ./reading { CourseFiles, read_course }

@@ -1,7 +1,7 @@
 // What the rows of a course's files say, in the terms that the claims use. None of this runs, and
 // it calls none of the code that it describes.
 import ./course { Place, Project, ProjectId, Student, Supervisor }
-import ./ordering { is_same_name }
+import ./names { is_same_name }
 import ./sheet { Row }
 
 pub spec fn are_distinct(names: [Text]) -> Bool {

@@ -1,7 +1,6 @@
 import server/scenarios { CommandResult, read_file, run_command }
 import ./retyping { Retypings, apostrophes, hyphens, retyped }
 import ./scenes { CourseRows, drawn, example, refusal, undrawn_example, with_course, write_rows }
-import ./sheet { Mistake, Names, Row }
 
 // Whether these all give one name, when they're put between `start` and `end`.
 fn are_alike(start: Str, spellings: [Text], end: Str) -> Bool {

@@ -1,11 +1,9 @@
 // What it means to put a course in lottery order, in the terms that the claims use. None of this
-// runs, and apart from `name_key` it calls none of the code that it describes.
+// runs, and apart from `is_same_name` it calls none of the code that it describes.
 import ./course { Course, Place, ProjectId, StudentId }
 import ./fairness { comes_before, is_fair_round, is_ranked_higher, is_shut_out, would_rather }
 import ./lottery { Lottery }
-import ./names { name_key }
-
-pub spec fn is_same_name(name: Str, other: Str) -> Bool { name_key(name) == name_key(other) }
+import ./names { is_same_name }
 
 pub spec fn is_drawn(drawn: [Text], name: Str) -> Bool {
   any listed in drawn { is_same_name(listed, name) }

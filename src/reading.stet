@@ -5,7 +5,8 @@ import ./meaning {
   are_choices_of, are_distinct, are_projects_of, are_published_of, are_ranks_of, are_students_of,
   are_supervisors_of, without_withdrawn,
 }
-import ./sheet { Names, Row, Sheet }
+import ./names { Names }
+import ./sheet { Row, Sheet }
 import ./withdrawals { Withdrawals }
 
 pub data CourseFiles {

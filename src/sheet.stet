@@ -1,8 +1,6 @@
 // The CSV files of a course, read as rows that know where they came from.
 import csv
 import unicode
-import ./names { name_key }
-import ./ordering { is_same_name }
 
 // A file's header has to begin with these columns. If each of its rows is about a student, the
 // student's column is given too, counting from 0.
@@ -117,50 +115,4 @@ pub fn Row.number(self, column: Size, what: Str) -> Size {
 
   if cell.to_int() is some(number) and Size.of(number) is some(size) { return size }
   fail @mistake("the {what} is too large")
-}
-
-// Numbers names in the order that they're added, and finds them however they're typed.
-pub type Names { noun: Text, ids: Map<Text, Size> = Map(), pub readonly added: List<Text> = [] }
-  claim @ids.size == @added.size
-  claim every key, id in @ids { id < @added.size and name_key(@added[id]) == key }
-  claim every id, name in @added { @ids.get(name_key(name)) == id }
-
-pub fn Names.new(noun: Str) -> Names {
-  claim result.added.size == 0
-
-  Names { noun }
-}
-
-// Adds the name in this column of the row, and returns it as it's written.
-pub fn Names.add(edit self, row: Row, column: Size) -> Text {
-  claim if succeeds {
-    result == row.cells[column] and @added == old @added + [result]
-  }
-
-  name = row.cells[column]
-  if name_key(name).is_empty() { fail row.mistake("the {@noun} has no name") }
-  if name.char_list().any(char => char.is_unsafe_to_print()) {
-    fail row.mistake("the {@noun}'s name has a control character in it")
-  }
-
-  if @find(name) is not none { fail @listed_twice(row, column) }
-  @ids[name_key(name)] = @ids.size
-  @added.push(name)
-  name
-}
-
-pub fn Names.listed_twice(self, row: Row, column: Size) -> Mistake {
-  row.mistake("the {@noun} \"{row.cells[column]}\" is listed twice")
-}
-
-pub fn Names.find(self, name: Str) -> Size? { @ids.get(name_key(name)) }
-
-// Returns the id of the name in this column of the row.
-pub fn Names.id(self, row: Row, column: Size) -> Size {
-  claim if succeeds {
-    result < @added.size and is_same_name(@added[result], row.cells[column])
-  }
-
-  name = row.cells[column]
-  @find(name) else fail row.mistake("there's no {@noun} called \"{name}\"")
 }

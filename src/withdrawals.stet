@@ -1,7 +1,7 @@
 // The students of withdrawn.csv, whose rows in the other files are passed over.
 import ./meaning { has_withdrawn }
-import ./names { name_key }
-import ./sheet { Names, Row }
+import ./names { Names, name_key }
+import ./sheet { Row }
 
 pub type Withdrawals { pub readonly rows: List<Row>, keys: Set<Text> }
   claim every key: Text {
