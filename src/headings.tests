@@ -1,14 +1,13 @@
-import unicode
 import server/scenarios { CommandResult, read_file, run_command, write_file }
 import ./scenes { CourseRows, example, refusal, with_course }
-import ./sheet { Mistake, Sheet }
+import ./sheet { Mistake }
 
 test "headings of choices may be words or blank, but their numbers can't go down" {
   accepted =
     each("first,second", "0,1,,4,", "9,10", "1st,2nd", "choix n°1,choix n°2", "第1希望,第2希望")
-  expect Sheet.choices.rows("student,{accepted}") == []
+  expect choice_rows("student,{accepted}") == []
   refused = each("1,10,2", "2,,1", "2nd,1st", "choix n°2,choix n°1", "第2希望,第1希望")
-  expect Sheet.choices.rows("student,{refused}") fails Mistake { line: 1, .. }
+  expect choice_rows("student,{refused}") fails Mistake { line: 1, .. }
 }
 
 // Unicode gives each script's ten digits in a row, beginning with its 0.
@@ -37,16 +36,16 @@ test "headings are refused just when their numbers go down, in any scripts" (
     headings = [written(left, zero), written(right, zeros[Int(pick) % zeros.size])]
     header = "student,{before}{headings[0]}{after},{before}{headings[1]}{after}"
     if left <= right {
-      expect Sheet.choices.rows(header) == []
+      expect choice_rows(header) == []
     } else {
-      expect Sheet.choices.rows(header) fails Mistake { line: 1, .. }
+      expect choice_rows(header) fails Mistake { line: 1, .. }
     }
   }
 }
 
 test "only decimal digits are read in a heading, and the first numbers that differ decide" {
   accepted = each("Second,First", "②,①", "x²,x¹", "二,一", "Q1 Choice 2,Q2 Choice 1", "9,1０")
-  expect Sheet.choices.rows("student,{accepted}") == []
+  expect choice_rows("student,{accepted}") == []
 }
 
 test "choices whose headings are out of order aren't read as best first" with scenarios {
@@ -79,6 +78,6 @@ test "choices aren't read backwards if their headings' digits aren't ASCII" with
 }
 
 test "the headings' order is reported after damaged CSV, and before a row that's too long" {
-  expect Sheet.choices.rows("student,2,1\n\"Ann") fails Mistake { line: 2, .. }
-  expect Sheet.choices.rows("student,2,1\nAnn,Raft,Paxos,Gossip") fails Mistake { line: 1, .. }
+  expect choice_rows("student,2,1\n\"Ann") fails Mistake { line: 2, .. }
+  expect choice_rows("student,2,1\nAnn,Raft,Paxos,Gossip") fails Mistake { line: 1, .. }
 }

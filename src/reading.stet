@@ -1,5 +1,6 @@
 // Builds a Course from the text of its files.
 import ./course { Course, Place, Project, ProjectId, Rank, Student, Supervisor }
+import ./headings { choice_rows }
 import ./matching { group_size, supervisor_load }
 import ./meaning {
   are_choices_of, are_distinct, are_projects_of, are_published_of, are_ranks_of, are_students_of,
@@ -78,7 +79,7 @@ pub fn read_course(files: CourseFiles) -> Course {
   var supervisors = read_supervisors(Sheet.supervisors.rows(files.supervisors))
   projects = read_projects(Sheet.projects.rows(files.projects), supervisors.names)
 
-  enrolled = Sheet.choices.rows(files.choices)
+  enrolled = choice_rows(files.choices)
   withdrawn = Withdrawals(Sheet.withdrawn.optional_rows(files.withdrawn))
   students = read_students(withdrawn.staying(enrolled), projects.names)
   withdrawn.check_against(enrolled)

@@ -32,6 +32,12 @@ pub fn Sheet.rows(self, text: Str) -> List<Row> {
     every row in result { row.sheet == self }
   }
 
+  (header, rows) = @header_and_rows(text)
+  fitted_to(header, rows)
+}
+
+// The rows are as long as they were written, until they're given to `fitted_to`.
+pub fn Sheet.header_and_rows(self, text: Str) -> (Row, List<Row>) {
   var rows = @all_rows(text) catch e {
     fail Mistake { sheet: self, line: e.line, message: "{e.kind.message()}" }
   }
@@ -42,7 +48,11 @@ pub fn Sheet.rows(self, text: Str) -> List<Row> {
     fail header.mistake("the header has to begin with {@header}")
   }
 
-  if self is :choices { header.check_numbering() }
+  (header, rows)
+}
+
+// Pads each row to the header's width, and refuses one that's wider.
+pub fn fitted_to(header: Row, take rows: List<Row>) -> List<Row> {
   for edit row in rows {
     if row.cells.size > header.cells.size {
       fail row.mistake("this row has more cells than the header")
@@ -57,32 +67,6 @@ pub fn Sheet.rows(self, text: Str) -> List<Row> {
 // A file that's missing has no rows, though one that's there still needs its header.
 pub fn Sheet.optional_rows(self, text: Text?) -> List<Row> {
   if text is some(present) { @rows(present) } else { [] }
-}
-
-// Choices are read from left to right, so the numbers in their headings mustn't go down.
-fn Row.check_numbering(self) {
-  var previous = "", previous_numbers = List<Int>()
-  for heading in @cells {
-    numbers = unicode
-      .split_where(heading, char => not unicode.is_digit(char))
-      .filter_map(digits => in_ascii(digits).to_int())
-    if numbers.is_empty() { continue }
-    if numbers < previous_numbers {
-      fail @mistake("the column \"{heading}\" has to come before \"{previous}\"")
-    }
-
-    previous = heading
-    previous_numbers = numbers
-  }
-}
-
-fn in_ascii(digits: Str) -> Text {
-  var ascii = ""
-  for digit in digits.chars {
-    ascii.add_int(unicode.digit_value(digit) else panic("it's only given digits"))
-  }
-
-  ascii
 }
 
 fn Sheet.all_rows(self, text: Str) -> List<Row> {
