@@ -1,7 +1,7 @@
 // Which undersubscribed project closes next, in the terms that the claims use. None of this runs,
 // and it calls none of the code that it describes.
 import ./course { Course, Place, ProjectId }
-import ./fairness { is_fair, is_under, load_of, size_of }
+import ./fairness { is_fair, size_of }
 
 // How many more students the project needs.
 pub spec fn shortfall(course: Course, places: [Place], id: Int) -> Int {

@@ -1,6 +1,5 @@
 // What is known before anyone is placed: the projects, their supervisors and everyone's rankings.
-import ./fairness { comes_before }
-import ./matching { group_size, supervisor_load }
+import ./fairness { comes_before, is_under, load_of, size_of }
 
 // Each id is a position in one of the Course's lists.
 pub type StudentId = Size
@@ -45,6 +44,24 @@ pub data Course {
 
 // The project that a student is on, if any. A list of these has one for each student.
 pub type Place = ProjectId?
+
+pub fn group_size(places: [Place], project: ProjectId) -> Size {
+  claim result == size_of(places, project)
+
+  places.count(place => place == project)
+}
+
+pub fn is_supervised_by(projects: [Project], place: Place, supervisor: SupervisorId) -> Bool {
+  claim result == is_under(projects, place, supervisor)
+
+  place is some(project) and project < projects.size and projects[project].supervisor == supervisor
+}
+
+pub fn supervisor_load(projects: [Project], places: [Place], supervisor: SupervisorId) -> Size {
+  claim result == load_of(projects, places, supervisor)
+
+  places.count(place => is_supervised_by(projects, place, supervisor))
+}
 
 // Whether this supervisor takes `student` before `other`.
 pub fn Supervisor.prefers(self, student: StudentId, other: StudentId) -> Bool {

@@ -1,27 +1,9 @@
 // Deferred acceptance with students applying, and with limits on both projects and supervisors.
-import ./course { Course, Place, Project, ProjectId, StudentId, Supervisor, SupervisorId }
-import ./fairness {
-  comes_before, is_fair, is_shut_out, is_under, load_of, size_of, is_within_limits, would_rather,
+import ./course {
+  Course, Place, ProjectId, StudentId, Supervisor, group_size, is_supervised_by, supervisor_load,
 }
+import ./fairness { comes_before, is_fair, is_shut_out, is_within_limits, would_rather }
 import ./optimality { has_no_better, lost_for_good }
-
-pub fn group_size(places: [Place], project: ProjectId) -> Size {
-  claim result == size_of(places, project)
-
-  places.count(place => place == project)
-}
-
-pub fn is_supervised_by(projects: [Project], place: Place, supervisor: SupervisorId) -> Bool {
-  claim result == is_under(projects, place, supervisor)
-
-  place is some(project) and project < projects.size and projects[project].supervisor == supervisor
-}
-
-pub fn supervisor_load(projects: [Project], places: [Place], supervisor: SupervisorId) -> Size {
-  claim result == load_of(projects, places, supervisor)
-
-  places.count(place => is_supervised_by(projects, place, supervisor))
-}
 
 // Returns the student whom the supervisor wants least, of those whose place is contested.
 inline fn weakest(

@@ -1,7 +1,7 @@
 // What it means to put a course in lottery order, in the terms that the claims use. None of this
 // runs, and apart from `is_same_name` it calls none of the code that it describes.
 import ./course { Course, Place, ProjectId, StudentId }
-import ./fairness { comes_before, is_fair_round, is_ranked_higher, is_shut_out, would_rather }
+import ./fairness { comes_before, is_fair_round, is_ranked_higher }
 import ./lottery { Lottery }
 import ./names { is_same_name }
 

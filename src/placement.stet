@@ -3,9 +3,9 @@ import ./closing {
   closes_before, hopeless_project_never_runs, is_hopeless, is_next_to_close, is_undersubscribed,
   shortfall,
 }
-import ./course { Course, Place, ProjectId }
-import ./fairness { is_fair, is_ranked_higher, size_of, would_rather }
-import ./matching { deferred_acceptance, group_size }
+import ./course { Course, Place, ProjectId, group_size }
+import ./fairness { is_fair, is_ranked_higher, would_rather }
+import ./matching { deferred_acceptance }
 
 pub data Placement {
   places: List<Place>,

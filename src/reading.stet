@@ -1,7 +1,8 @@
 // Builds a Course from the text of its files.
-import ./course { Course, Place, Project, ProjectId, Rank, Student, Supervisor }
+import ./course {
+  Course, Place, Project, ProjectId, Rank, Student, Supervisor, group_size, supervisor_load,
+}
 import ./headings { choice_rows }
-import ./matching { group_size, supervisor_load }
 import ./meaning {
   are_choices_of, are_distinct, are_projects_of, are_published_of, are_ranks_of, are_students_of,
   are_supervisors_of, without_withdrawn,

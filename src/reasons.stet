@@ -1,10 +1,12 @@
 // Why a student missed each of their higher choices.
-import ./course { Course, Place, Project, ProjectId, StudentId, Supervisor }
+import ./course {
+  Course, Place, Project, ProjectId, StudentId, Supervisor, group_size, is_supervised_by,
+  supervisor_load,
+}
 import ./fairness {
   comes_before, is_fair_round, is_project_taken, is_ranked_higher, is_shut_out,
   is_shut_out_in_round, is_supervisor_taken, is_under, limit_covers_minimum, size_of, would_rather,
 }
-import ./matching { group_size, is_supervised_by, supervisor_load }
 import ./placement { Placement }
 
 // Whether everyone who got the places was ranked higher, or someone only won the tie.

@@ -1,8 +1,9 @@
 // Keeps the published places, and places everyone else in the room that they leave.
 import ./closing { shortfall }
-import ./course { Course, Place, Project, ProjectId, Student, Supervisor }
+import ./course {
+  Course, Place, Project, ProjectId, Student, Supervisor, group_size, supervisor_load,
+}
 import ./fairness { is_fair, is_fair_round, is_ranked_higher, load_of, size_of, would_rather }
-import ./matching { group_size, supervisor_load }
 import ./placement { Placement, place }
 
 pub fn place_round(course: Course) -> Placement {

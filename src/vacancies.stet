@@ -1,8 +1,7 @@
 // The room that a placement leaves, for students who must choose again. It's in order of names, so
 // that it gives away neither the lottery nor the order of closings.
-import ./course { Course, ProjectId, SupervisorId }
+import ./course { Course, ProjectId, SupervisorId, group_size, supervisor_load }
 import ./fairness { is_within_limits, load_of, size_of }
-import ./matching { group_size, supervisor_load }
 import ./names { sort_key }
 import ./placement { Placement }
 
