@@ -1,14 +1,11 @@
 // The report of who is on which project. It's in order of names, so that it gives away no ranking.
-import ./course { Course, Place, ProjectId }
-import ./names { sort_key }
+import ./course { Course, Place }
+import ./names { ids_by_name, sort_key }
 import ./placement { Placement }
 
 pub fn groups_report(course: Course, placement: Placement) -> Text {
-  var ids: List<ProjectId> = List.filled_by(course.projects.size, id => id)
-  ids.sort_by(id => sort_key(course.projects[id].name))
-
   var sections = List<Text>()
-  for id in ids {
+  for id in ids_by_name(course.projects.map(project => project.name)) {
     if placement.closed.has(id) { continue }
     project = course.projects[id]
     members = students_on(course, placement, id)

@@ -2,18 +2,17 @@
 // that it gives away neither the lottery nor the order of closings.
 import ./course { Course, ProjectId, SupervisorId, group_size, supervisor_load }
 import ./fairness { is_within_limits, load_of, size_of }
-import ./names { sort_key }
+import ./names { ids_by_name }
 import ./placement { Placement }
 
 pub fn vacancies_report(course: Course, placement: Placement) -> Text {
   proved require is_within_limits(course, placement.places)
 
-  var ids: List<SupervisorId> = List.filled_by(course.supervisors.size, id => id)
-  ids.sort_by(id => sort_key(course.supervisors[id].name))
-
+  projects = ids_by_name(course.projects.map(project => project.name))
   var text = ""
-  for id in ids {
-    lines = vacancy_lines(course, placement, id)
+  for id in ids_by_name(course.supervisors.map(supervisor => supervisor.name)) {
+    own_projects = projects.filter(project => course.projects[project].supervisor == id)
+    lines = vacancy_lines(course, placement, own_projects)
     if lines.is_empty() { continue }
     text.add(
       "{course.supervisors[id].name} can take {unused_limit(course, placement, id)} more:\n{lines}"
@@ -23,12 +22,9 @@ pub fn vacancies_report(course: Course, placement: Placement) -> Text {
   if text.is_empty() { "No vacancies.\n" } else { text }
 }
 
-fn vacancy_lines(course: Course, placement: Placement, supervisor: SupervisorId) -> Text {
+fn vacancy_lines(course: Course, placement: Placement, ids: [ProjectId]) -> Text {
   proved require is_within_limits(course, placement.places)
-
-  var ids: List<ProjectId> = List.filled_by(course.projects.size, id => id)
-  ids.retain(id => course.projects[id].supervisor == supervisor)
-  ids.sort_by(id => sort_key(course.projects[id].name))
+  proved require every id in ids { id < course.projects.size }
 
   var text = ""
   for id in ids {
