@@ -21,7 +21,8 @@ Names:
   letters' width, and whichever way an accent was typed. Turkish ı and İ count as i. Other accents
   matter, and so does the alphabet. Two students with the same name need something to tell them apart,
   such as a student number. A name can't hold a control character.
-- In the order of names, an accented letter goes with its plain one, whatever the language.
+- Groups and their members are printed in order of names, so that they give away no ranking. An
+  accented letter goes with its plain one, whatever the language.
 
 Reading a course:
 - The first mistake stops the run, even `draw`, with its file and line. An unknown or repeated name is a
