@@ -75,7 +75,8 @@ pub spec fn would_rather(student: Student, at: Int, place: Place) -> Bool {
   every earlier in 0..at + 1 { place != student.choices[earlier] }
 }
 
-// Rules 1 to 3 of NOTES.md, when nothing is published.
+// Rules 1 to 3 of NOTES.md, when nothing is published. Which spellings are one student is settled
+// before this, in names.stet.
 pub spec fn is_fair(course: Course, closed: [ProjectId], places: [Place]) -> Bool {
   is_within_limits(course, places)
     and every id, student in course.students {
