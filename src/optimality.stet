@@ -80,8 +80,8 @@ proof fn smaller_load(
 
   if projects.size > 0 {
     rest = projects[..projects.size - 1]
-    load_by_last(projects, places, owner)
-    load_by_last(projects, rival, owner)  // Both loads are split in the same way.
+    load_by_last(projects, places, owner)  // The last project is counted on its own.
+    load_by_last(projects, rival, owner)   // Both loads are split in the same way.
     if project < rest.size {
       smaller_load(rest, places, rival, owner, project)
     } else {
@@ -98,8 +98,8 @@ proof fn no_larger_load(projects: [Project], places: [Place], rival: [Place], ow
   claim load_of(projects, places, owner) <= load_of(projects, rival, owner)
 
   if projects.size > 0 {
-    load_by_last(projects, places, owner)
-    load_by_last(projects, rival, owner)  // Both loads are split in the same way.
+    load_by_last(projects, places, owner)  // The last project is counted on its own.
+    load_by_last(projects, rival, owner)   // Both loads are split in the same way.
     no_larger_load(projects[..projects.size - 1], places, rival, owner)
   }
 }
