@@ -41,7 +41,7 @@ pub fn read_course(files: CourseFiles) -> Course {
   }
 
   claim if succeeds {
-    Sheet.choices.rows(files.choices) returns rows
+    choice_rows(files.choices) returns rows
       and Sheet.withdrawn.optional_rows(files.withdrawn) returns withdrawals
       and are_students_of(
         result.students,
