@@ -310,6 +310,8 @@ fn letters_to(course: Course, placement: Placement, readers: [StudentId]) -> Tex
 
   var text = ""
   for at, id in readers {
+    // The claims on `explain` rely on these: just the readers' letters are made, and a lone letter
+    // is returned as it is.
     invariant every letter(placed, outcome, reader) returned _ {
       placed == course and outcome == placement and readers[..at].has(reader)
     }
